@@ -1,0 +1,48 @@
+// Reads one frame. Every number in it is 16 bits wide and little-endian:
+//
+//   zone    which zone the sensor is in
+//   count   how many pairs of readings follow
+//   pairs   for each, a relative humidity in percent and then a temperature in °C, as half floats
+import half { F16 }
+
+must not panic
+
+const header_size = 4
+const pair_size = 4
+
+// Why a frame can't be read. A length is the number of bytes in the frame.
+pub type Rejection = no_header(length: Size) | wrong_count(count: u16, length: Size)
+
+// A frame that's as long as its count says. Only `parse` makes one.
+pub type Frame { pub readonly zone: u16, pub readonly payload: [u8] }
+  claim @payload.size % pair_size == 0
+
+pub fn parse(bytes: [u8]) -> Frame fails Rejection {
+  claim succeeds == count_agrees(bytes)
+  claim if succeeds {
+    result.zone == zone_in(bytes) and result.payload == bytes[4..]
+  }
+
+  if bytes.size < header_size { fail :no_header(bytes.size) }
+  count = bytes.load_le16(2)
+  if bytes.size != header_size + Int(count) * pair_size { fail :wrong_count(count, bytes.size) }
+  Frame { zone: bytes.load_le16(0), payload: bytes[header_size..] }
+}
+
+// Replaces `readings` with the payload's, in order, so that humidities and temperatures alternate.
+pub fn decode(payload: [u8], edit readings: List<F32>) {
+  readings.clear()
+  for i in 0..payload.size / 2 {
+    readings.push(F16.from_bits(payload.load_le16(2 * i)).to_f32())
+  }
+}
+
+pub spec fn count_agrees(bytes: [u8]) -> Bool {
+  bytes.size >= 4 and bytes.size == 4 + 4 * (bytes[2] + 256 * bytes[3])
+}
+
+pub spec fn zone_in(bytes: [u8]) -> Int {
+  require bytes.size >= 2
+
+  bytes[0] + 256 * bytes[1]
+}
