@@ -1,0 +1,55 @@
+import half { F16 }
+
+test humidity {
+  45.25           => 45.3
+  -45.25          => 0.0
+  99.9375         => 99.9
+  99.96           => 100.0
+  100.0625        => 100.0
+  65504.0         => 100.0
+  F32.nan()       => none
+  F32.infinity()  => none
+  -F32.infinity() => none
+}
+
+test is_clamped {
+  -0.06  => true
+  -0.04  => false
+  100.04 => false
+  100.06 => true
+}
+
+test temperature {
+  20.125          => 20.13
+  -20.125         => -20.13
+  -80.0           => -80.0
+  -80.0625        => none
+  100.0           => 100.0
+  100.0625        => none
+  F32.nan()       => none
+  F32.infinity()  => none
+  -F32.infinity() => none
+}
+
+test "a small negative reading doesn't print as minus zero" {
+  expect "{humidity(-0.01) else panic("it's finite")}" == "0.0"
+  expect "{temperature(-0.001) else panic("it's in range")}" == "0.00"
+}
+
+test "every half float is refused, or is rounded to the nearest value allowed" {
+  for bits in 0..0x1_0000 {
+    reading = F16.from_bits(u16(bits)).to_f32()
+    exact = F64(reading)
+    if humidity(reading) is some(rounded) {
+      expect (F64(rounded.units) - 10.0 * exact.clamp(0.0, 100.0)).abs() <= 0.5
+    } else {
+      expect bits & 0x7c00 == 0x7c00
+    }
+
+    if temperature(reading) is some(rounded) {
+      expect (F64(rounded.units) - 100.0 * exact).abs() <= 0.5
+    } else {
+      expect not (-80.0 <= exact <= 100.0)
+    }
+  }
+}
