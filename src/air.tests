@@ -1,0 +1,61 @@
+fn is_within(value: F64, expected: F64, fraction: F64) -> Bool {
+  (value - expected).abs() <= expected * fraction
+}
+
+fn dew_point_of(humidity: Humidity, temperature: Temperature) -> Celsius? {
+  dew_point(vapor_pressure(humidity, temperature), temperature)
+}
+
+test "saturation pressures agree with the steam tables" {
+  expect is_within(saturation_pressure(0.01), 6.1166, 0.001)
+  expect is_within(saturation_pressure(20), 23.393, 0.001)
+  expect is_within(saturation_pressure(35), 56.290, 0.001)
+  expect is_within(saturation_pressure(60), 199.46, 0.001)
+  expect is_within(saturation_pressure(100), 1014.18, 0.002)
+}
+
+test dew_point_of {
+  50, 20 => 9.27
+  80, 30 => 26.17
+  30, 5  => -11.14
+  0, 20  => none
+}
+
+test "saturated air is at its dew point, at every temperature" {
+  for hundredths in -8000..=10_000 {
+    temperature = Celsius.units(hundredths)
+
+    // The limit is the highest there is, so that it can't hide a root that's too high.
+    expect dew_point(vapor_pressure(100, temperature), 100) == temperature
+  }
+}
+
+test "air that's cooled to its dew point is saturated" (
+  humidity: Humidity,
+  temperature: Temperature,
+) {
+  dew = dew_point_of(humidity, temperature) else return
+  cooled = Temperature.of(dew) else return
+  expect is_within(saturation_pressure(cooled), vapor_pressure(humidity, temperature), 0.001)
+}
+
+test "the driest mean that a capture could have still has a dew point" {
+  dew = dew_point(vapor_pressure(0.1, -80) / 1e18, -80) else panic("there's some vapor")
+  expect -273.15 < dew < -80
+}
+
+test "more vapor than the air could hold gives the air's temperature" {
+  expect dew_point(vapor_pressure(100, 25), 20) == 20.0
+}
+
+test "humidity ratios agree with a psychrometric chart" {
+  vapor = vapor_pressure(50, 20)
+  expect is_within(humidity_ratio(vapor, 1013.25) else 0.0, 7.26, 0.001)
+  expect is_within(humidity_ratio(vapor, 800.0) else 0.0, 9.23, 0.001)
+  expect humidity_ratio(0.0, 1013.25) == 0.0
+}
+
+test "there's no humidity ratio once the vapor reaches the air's pressure" {
+  expect humidity_ratio(500.0, 500.0) is none
+  expect humidity_ratio(501.0, 500.0) is none
+}
