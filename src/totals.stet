@@ -1,0 +1,77 @@
+// Adds up one zone's readings, and works out its results.
+import ./air { AirPressure }
+import ./readings { Celsius, Humidity, Percent, Temperature, humidity, is_clamped, temperature }
+
+// The counts are of pairs, and the sums are over the pairs that were used.
+pub type Totals {
+  pub readonly used: Int = 0,
+  pub readonly unused: Int = 0,
+  pub readonly clamped: Int = 0,
+  pub readonly humidity_tenths: Int = 0,
+  pub readonly temperature_hundredths: Int = 0,
+  pub readonly vapor: F64 = 0.0,
+}
+  claim @used >= 0
+  claim 0 <= @humidity_tenths <= 1000 * @used
+  claim -8000 * @used <= @temperature_hundredths <= 10_000 * @used
+
+pub data Climate {
+  humidity: Percent,
+  temperature: Celsius,
+  dew_point: Celsius?,
+  humidity_ratio: F64?,
+}
+
+pub fn Totals.new() -> Totals { Totals {} }
+
+// Adds a pair if both of its readings can be used, and says whether it did.
+pub fn Totals.add(edit self, humidity_reading: F32, temperature_reading: F32) -> Bool {
+  claim result
+    == (humidity(humidity_reading) is not none and temperature(temperature_reading) is not none)
+  claim if not humidity_reading.is_finite() or not temperature_reading.is_finite() { not result }
+  claim if not result {
+    identical(self, Totals { ..old self, unused: old @unused + 1 })
+  }
+
+  claim if result { @used == old @used + 1 and @unused == old @unused }
+
+  (some(relative), some(degrees)) = (
+    humidity(humidity_reading),
+    temperature(temperature_reading),
+  ) else {
+    @unused += 1
+    return false
+  }
+
+  @clamped += Int(is_clamped(humidity_reading))
+  @vapor += air.vapor_pressure(relative, degrees)
+  @used += 1
+  @humidity_tenths += relative.units
+  @temperature_hundredths += degrees.units
+  true
+}
+
+// Returns none if no pair was used.
+pub fn Totals.climate(self, pressure: AirPressure) -> Climate? {
+  claim (result is none) == (@used == 0)
+  claim if result is some(climate) { 0 <= climate.humidity <= 100 }
+  claim if result is some(climate) and climate.dew_point is some(dew) { dew <= climate.temperature }
+
+  if @used == 0 { return none }
+  mean_humidity: Humidity = Percent.units(rounded_mean(@humidity_tenths, @used))
+  mean_temperature: Temperature = Celsius.units(rounded_mean(@temperature_hundredths, @used))
+  mean_vapor = @vapor / F64(@used)
+  Climate {
+    humidity: mean_humidity,
+    temperature: mean_temperature,
+    dew_point: air.dew_point(mean_vapor, mean_temperature),
+    humidity_ratio: air.humidity_ratio(mean_vapor, pressure),
+  }
+}
+
+fn rounded_mean(sum: Int, count: Int) -> Int {
+  require count > 0
+  claim 2 * (result * count - sum).abs() <= count
+
+  sum.mul_div(1, count, :half_up) else panic("a mean is no larger than its sum")
+}
