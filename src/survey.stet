@@ -1,0 +1,78 @@
+// Goes through a capture's frames. It keeps each zone's totals, and lists what it can't use.
+import ./frames { Rejection }
+import ./readings { humidity, temperature }
+import ./slip { Flaw }
+import ./totals { Totals }
+
+pub type Fault =
+  | flawed(Flaw)
+  | rejected(Rejection)
+  | bad_reading(index: Size, value: F32)  // The index is among the frame's readings, from 0.
+
+// Frames are numbered from 1. The zone is none if the frame is too short to have one.
+pub data Problem { frame: Int, zone: u16?, fault: Fault }
+
+pub type Survey {
+  pub readonly zones: Map<u16, Totals> = Map(),
+  pub readonly frame_count: Int = 0,
+  readings: List<F32> = [],  // Scratch space.
+}
+
+pub fn Survey.new() -> Survey { Survey {} }
+
+pub fn Survey.add_frame(edit self, bytes: [u8], flaw: Flaw?, edit problems: List<Problem>) {
+  spec is_sound = flaw is none and frames.count_agrees(bytes)
+  claim @frame_count == old @frame_count + 1
+
+  // A frame that isn't sound changes no result, and is listed.
+  claim if not is_sound { identical(@zones, old @zones) }
+  claim if not is_sound {
+    problems.size == (old problems).size + 1 and problems[problems.size - 1].frame == @frame_count
+  }
+
+  // A sound frame changes no zone but its own.
+  claim every other: u16 {
+    if is_sound and other != frames.zone_in(bytes) {
+      identical(@zones.get(other), (old @zones).get(other))
+    }
+  }
+
+  @frame_count += 1
+  if flaw is some(found) {
+    problems.push(Problem { frame: @frame_count, zone: bytes.le16(0), fault: :flawed(found) })
+    return
+  }
+
+  frame = frames.parse(bytes) catch rejection {
+    problems.push(Problem { frame: @frame_count, zone: bytes.le16(0), fault: :rejected(rejection) })
+    return
+  }
+
+  frames.decode(frame.payload, edit @readings)
+  edit zone_totals = @zones.get_or_insert(frame.zone, Totals())
+  add_pairs(@readings, @frame_count, frame.zone, edit zone_totals, edit problems)
+}
+
+fn add_pairs(
+  readings: [F32],
+  frame: Int,
+  zone: u16,
+  edit sums: Totals,
+  edit problems: List<Problem>,
+) {
+  for pair in 0..readings.size / 2 {
+    if sums.add(readings[2 * pair], readings[2 * pair + 1]) { continue }
+    for index in 2 * pair..2 * pair + 2 {
+      if not is_usable(readings, index) {
+        problems.push(Problem { frame, zone, fault: :bad_reading(index, readings[index]) })
+      }
+    }
+  }
+}
+
+fn is_usable(readings: [F32], index: Size) -> Bool {
+  require index < readings.size
+
+  reading = readings[index]
+  if index % 2 == 0 { humidity(reading) is not none } else { temperature(reading) is not none }
+}
