@@ -25,9 +25,11 @@ pub fn parse(bytes: [u8]) -> Frame fails Rejection {
 
   if bytes.size < header_size { fail :no_header(bytes.size) }
   count = bytes.load_le16(2)
-  if bytes.size != header_size + Int(count) * pair_size { fail :wrong_count(count, bytes.size) }
+  if bytes.size != size_for(count) { fail :wrong_count(count, bytes.size) }
   Frame { zone: bytes.load_le16(0), payload: bytes[header_size..] }
 }
+
+pub fn size_for(count: u16) -> u32 { header_size + u32(count) * pair_size }
 
 // Replaces `readings` with the payload's, in order, so that humidities and temperatures alternate.
 pub fn decode(payload: [u8], edit readings: List<F32>) {

@@ -1,0 +1,108 @@
+// Words the results and the problems.
+import csv
+import unicode
+import ./air { AirPressure }
+import ./frames { Rejection }
+import ./readings { coldest, hottest }
+import ./slip { Flaw }
+import ./survey { Problem }
+import ./totals { Climate, Totals }
+
+table Column     | heading: Str | unit: Str | csv_name: Str {
+  zone           | "zone"       | ""        | "zone"
+  used           | "used"       | "pairs"   | "used_pairs"
+  unused         | "unused"     | "pairs"   | "unused_pairs"
+  clamped        | "clamped"    | "pairs"   | "clamped_pairs"
+  humidity       | "humidity"   | "%"       | "humidity_percent"
+  temperature    | "temp"       | "°C"      | "temperature_c"
+  dew_point      | "dew point"  | "°C"      | "dew_point_c"
+  humidity_ratio | "ratio"      | "g/kg"    | "humidity_ratio_g_per_kg"
+  pressure       | "pressure"   | "hPa"     | "pressure_hpa"
+}
+
+pub fn as_table(zones: Map<u16, Totals>, pressure: AirPressure) -> Text {
+  headings: List<List<Text>> = [
+    Column.all.map(column => Text(column.heading)),
+    Column.all.map(column => Text(column.unit)),
+  ]
+  unicode.format_table(
+    headings + rows(zones, pressure, missing: "-"),
+    Column.all.map(_ => unicode.Align.right),
+  )
+}
+
+pub fn as_csv(zones: Map<u16, Totals>, pressure: AirPressure) -> Text {
+  // Every cell is a number or a name of ours, so none can be taken for a formula.
+  var writer = csv.Writer.for_programs(',', :lf)
+  writer.write_row(Column.all.map(column => Text(column.csv_name)))
+  for row in rows(zones, pressure, missing: "") { writer.write_row(row) }
+  writer.take_text()
+}
+
+fn rows(zones: Map<u16, Totals>, pressure: AirPressure, missing: Str) -> List<List<Text>> {
+  zones.keys().sorted().map(zone => {
+    sums = zones[zone]
+    climate = sums.climate(pressure)
+    Column.all.map(column => cell(column, zone, sums, climate, pressure) else Text(missing))
+  })
+}
+
+fn cell(
+  column: Column,
+  zone: u16,
+  sums: Totals,
+  climate: Climate?,
+  pressure: AirPressure,
+) -> Text? {
+  match column {
+    :zone => "{zone}"
+    :used => "{sums.used}"
+    :unused => "{sums.unused}"
+    :clamped => "{sums.clamped}"
+    :humidity => "{try climate?.humidity}"
+    :temperature => "{try climate?.temperature}"
+    :dew_point => "{try climate?.dew_point}"
+    :humidity_ratio => (try climate?.humidity_ratio).to_fixed(3)
+    :pressure => "{pressure}"
+  }
+}
+
+// Adds one line for each problem.
+pub fn list_problems(problems: [Problem], edit lines: Text) {
+  for problem in problems {
+    lines.add("frame {problem.frame}, ")
+    if problem.zone is some(zone) { lines.add("zone {zone}: ") } else { lines.add("no zone: ") }
+    match problem.fault {
+      :flawed(flaw) => lines.add("rejected, as {flaw_text(flaw)}\n")
+      :rejected(rejection) => lines.add("rejected, as {rejection_text(rejection)}\n")
+      :bad_reading(index, value) => {
+        quantity = if index % 2 == 0 { "humidity" } else { "temperature" }
+        lines.add("pair {index / 2 + 1}'s {quantity} is {value_text(value)}\n")
+      }
+    }
+  }
+}
+
+table flaw_text(flaw: Flaw) -> Str {
+  :bad_escape => "it has a broken escape"
+  :too_long   => "it's longer than any count allows"
+  :cut_off    => "the capture ends inside it"
+}
+
+fn rejection_text(rejection: Rejection) -> Text {
+  match rejection {
+    :no_header(length) => "it has only {length.with_noun("byte", "bytes")}"
+    :wrong_count(count, length) =>
+      "a count of {count} needs {frames.size_for(count)} bytes but it has {length}"
+  }
+}
+
+// The only finite reading that's ever refused is a temperature.
+fn value_text(value: F32) -> Text {
+  if value.is_nan() { return "NaN" }
+  if not value.is_finite() {
+    return if value > 0.0 { "+infinity" } else { "-infinity" }
+  }
+
+  "{value} °C, outside {F64(coldest)} to {F64(hottest)}"
+}
