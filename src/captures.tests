@@ -12,3 +12,20 @@ pub fn frame_of(zone: u16, pairs: [(F32, F32)]) -> List<u8> {
 
   bytes
 }
+
+pub fn capture_of(sent: [List<u8>]) -> List<u8> {
+  var capture = List<u8>()
+  for frame in sent {
+    for byte in frame {
+      match byte {
+        0xc0 => capture.extend([0xdb, 0xdc])
+        0xdb => capture.extend([0xdb, 0xdd])
+        else => capture.push(byte)
+      }
+    }
+
+    capture.push(0xc0)
+  }
+
+  capture
+}

@@ -9,6 +9,7 @@ must not panic
 
 const header_size = 4
 const pair_size = 4
+pub const max_size = size_for(0xffff)
 
 // Why a frame can't be read. A length is the number of bytes in the frame.
 pub type Rejection = no_header(length: Size) | wrong_count(count: u16, length: Size)
