@@ -1,5 +1,5 @@
 // The physics of moist air. Every pressure is in hectopascals.
-import ./readings { Celsius, Humidity, Temperature }
+import ./readings { Celsius, Humidity, Temperature, coldest, hottest }
 
 must only panic explicitly
 
@@ -15,8 +15,14 @@ const buck_d = 234.5
 // A thousand times the ratio of water's molar mass to dry air's.
 const grams_per_kilogram = 621.945
 
+// Looking up every temperature's saturation pressure takes an `exp` out of the work for each pair.
+const temperature_count = hottest.units - coldest.units + 1
+
+const saturation_pressures: List<F64> =
+  List.filled_by(temperature_count, i => saturation_pressure(Celsius.units(coldest.units + i)))
+
 pub fn vapor_pressure(humidity: Humidity, temperature: Temperature) -> F64 {
-  F64(humidity.units) * 0.001 * saturation_pressure(temperature)
+  F64(humidity.units) * 0.001 * saturation_pressures[temperature.units - coldest.units]
 }
 
 fn saturation_pressure(temperature: Temperature) -> F64 {
