@@ -3,7 +3,7 @@
 //   zone    which zone the sensor is in
 //   count   how many pairs of readings follow
 //   pairs   for each, a relative humidity in percent and then a temperature in °C, as half floats
-import half { F16 }
+import half { F16, F16Pair }
 
 must not panic
 
@@ -33,7 +33,24 @@ pub fn parse(bytes: [u8]) -> Frame fails Rejection {
 pub fn size_for(count: u16) -> u32 { header_size + u32(count) * pair_size }
 
 // Replaces `readings` with the payload's, in order, so that humidities and temperatures alternate.
+// It takes them two at a time, from one 32-bit word.
 pub fn decode(payload: [u8], edit readings: List<F32>) {
+  require payload.size % pair_size == 0
+  claim same as decode_one_by_one
+
+  readings.clear()
+  for i in 0..payload.size / pair_size {
+    invariant identical(readings, decode_one_by_one.after(2 * i).readings)
+
+    pair = F16Pair.from_bits(payload.load_le32(pair_size * i))
+    readings.extend([pair.first().to_f32(), pair.second().to_f32()])
+  }
+}
+
+// The plain version, which says what `decode` has to do.
+fn decode_one_by_one(payload: [u8], edit readings: List<F32>) {
+  require payload.size % pair_size == 0
+
   readings.clear()
   for i in 0..payload.size / 2 {
     readings.push(F16.from_bits(payload.load_le16(2 * i)).to_f32())
