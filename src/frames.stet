@@ -50,11 +50,16 @@ pub fn decode(payload: [u8], edit readings: List<F32>) {
 // The plain version, which says what `decode` has to do.
 fn decode_one_by_one(payload: [u8], edit readings: List<F32>) {
   require payload.size % pair_size == 0
+  claim identical(readings, readings_in(payload))
 
   readings.clear()
   for i in 0..payload.size / 2 {
     readings.push(F16.from_bits(payload.load_le16(2 * i)).to_f32())
   }
+}
+
+pub spec fn readings_in(payload: [u8]) -> [F32] {
+  range_list(0, payload.size / 2).map(i => F16.from_bits(payload.load_le16(2 * i)).to_f32())
 }
 
 pub spec fn count_agrees(bytes: [u8]) -> Bool {

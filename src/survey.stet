@@ -30,6 +30,16 @@ pub fn Survey.add_frame(edit self, bytes: [u8], flaw: Flaw?, edit problems: List
     problems.size == (old problems).size + 1 and problems[problems.size - 1].frame == @frame_count
   }
 
+  // Nothing is dropped from the list, and a sound frame's NaNs and infinities are all added to it.
+  claim is_kept(old problems, problems)
+  claim if is_sound {
+    every index, reading in frames.readings_in(bytes[4..]) {
+      if not reading.is_finite() or (index % 2 == 1 and temperature(reading) is none) {
+        is_listed(problems, @frame_count, frames.zone_in(bytes), index)
+      }
+    }
+  }
+
   // A sound frame changes no zone but its own.
   claim every other: u16 {
     if is_sound and other != frames.zone_in(bytes) {
@@ -60,7 +70,18 @@ fn add_pairs(
   edit sums: Totals,
   edit problems: List<Problem>,
 ) {
+  require readings.size % 2 == 0
+  claim is_kept(old problems, problems)
+  claim every index in 0..readings.size {
+    is_usable(readings, index) or is_listed(problems, frame, zone, index)
+  }
+
   for pair in 0..readings.size / 2 {
+    invariant is_kept(old problems, problems)
+    invariant every index in 0..2 * pair {
+      is_usable(readings, index) or is_listed(problems, frame, zone, index)
+    }
+
     if sums.add(readings[2 * pair], readings[2 * pair + 1]) { continue }
     for index in 2 * pair..2 * pair + 2 {
       if not is_usable(readings, index) {
@@ -75,4 +96,18 @@ fn is_usable(readings: [F32], index: Size) -> Bool {
 
   reading = readings[index]
   if index % 2 == 0 { humidity(reading) is not none } else { temperature(reading) is not none }
+}
+
+spec fn is_listed(problems: [Problem], frame: Int, zone: Int, index: Int) -> Bool {
+  any problem in problems {
+    problem.frame == frame
+      and problem.zone is some(named)
+      and named == zone
+      and problem.fault is :bad_reading(at, _)
+      and at == index
+  }
+}
+
+spec fn is_kept(before: [Problem], after: [Problem]) -> Bool {
+  before.size <= after.size and identical(after[..before.size], before)
 }
