@@ -2,7 +2,7 @@
 import ./frames { Rejection }
 import ./readings { humidity, temperature }
 import ./slip { Flaw }
-import ./totals { Totals }
+import ./totals { Sums, Totals, with_pairs }
 
 pub type Fault =
   | flawed(Flaw)
@@ -40,7 +40,13 @@ pub fn Survey.add_frame(edit self, bytes: [u8], flaw: Flaw?, edit problems: List
     }
   }
 
-  // A sound frame changes no zone but its own.
+  // A sound frame adds each usable pair once to its own zone, and changes no other.
+  claim if is_sound {
+    zone = u16(frames.zone_in(bytes))
+    sent = frames.readings_in(bytes[4..])
+    identical(sums_of(@zones, zone), with_pairs(sums_of(old @zones, zone), sent, sent.size / 2))
+  }
+
   claim every other: u16 {
     if is_sound and other != frames.zone_in(bytes) {
       identical(@zones.get(other), (old @zones).get(other))
@@ -67,22 +73,27 @@ fn add_pairs(
   readings: [F32],
   frame: Int,
   zone: u16,
-  edit sums: Totals,
+  edit zone_totals: Totals,
   edit problems: List<Problem>,
 ) {
   require readings.size % 2 == 0
+  claim identical(
+    zone_totals.sums(),
+    with_pairs((old zone_totals).sums(), readings, readings.size / 2),
+  )
   claim is_kept(old problems, problems)
   claim every index in 0..readings.size {
     is_usable(readings, index) or is_listed(problems, frame, zone, index)
   }
 
   for pair in 0..readings.size / 2 {
+    invariant identical(zone_totals.sums(), with_pairs((old zone_totals).sums(), readings, pair))
     invariant is_kept(old problems, problems)
     invariant every index in 0..2 * pair {
       is_usable(readings, index) or is_listed(problems, frame, zone, index)
     }
 
-    if sums.add(readings[2 * pair], readings[2 * pair + 1]) { continue }
+    if zone_totals.add(readings[2 * pair], readings[2 * pair + 1]) { continue }
     for index in 2 * pair..2 * pair + 2 {
       if not is_usable(readings, index) {
         problems.push(Problem { frame, zone, fault: :bad_reading(index, readings[index]) })
@@ -110,4 +121,12 @@ spec fn is_listed(problems: [Problem], frame: Int, zone: Int, index: Int) -> Boo
 
 spec fn is_kept(before: [Problem], after: [Problem]) -> Bool {
   before.size <= after.size and identical(after[..before.size], before)
+}
+
+spec fn sums_of(zones: Map<u16, Totals>, zone: u16) -> Sums {
+  if zones.get(zone) is some(found) {
+    found.sums()
+  } else {
+    Sums { used: 0, humidity: 0, temperature: 0, vapor: 0.0 }
+  }
 }

@@ -28,12 +28,12 @@ pub fn Totals.new() -> Totals { Totals {} }
 pub fn Totals.add(edit self, humidity_reading: F32, temperature_reading: F32) -> Bool {
   claim result
     == (humidity(humidity_reading) is not none and temperature(temperature_reading) is not none)
-  claim if not humidity_reading.is_finite() or not temperature_reading.is_finite() { not result }
-  claim if not result {
+  claim identical(@sums(), with_pair((old self).sums(), humidity_reading, temperature_reading))
+
+  // A NaN or an infinity changes nothing but the count of unused pairs.
+  claim if not humidity_reading.is_finite() or not temperature_reading.is_finite() {
     identical(self, Totals { ..old self, unused: old @unused + 1 })
   }
-
-  claim if result { @used == old @used + 1 and @unused == old @unused }
 
   (some(relative), some(degrees)) = (
     humidity(humidity_reading),
@@ -74,4 +74,41 @@ fn rounded_mean(sum: Int, count: Int) -> Int {
   claim 2 * (result * count - sum).abs() <= count
 
   sum.mul_div(1, count, :half_up) else panic("a mean is no larger than its sum")
+}
+
+// All that a Climate is worked out from, for claims.
+pub spec data Sums { used: Int, humidity: Int, temperature: Int, vapor: F64 }
+
+pub spec fn Totals.sums(self) -> Sums {
+  Sums {
+    used: @used,
+    humidity: @humidity_tenths,
+    temperature: @temperature_hundredths,
+    vapor: @vapor,
+  }
+}
+
+// The sums after the first `count` pairs of `readings`.
+pub spec fn with_pairs(start: Sums, readings: [F32], count: Int) -> Sums {
+  require 0 <= 2 * count <= readings.size
+  decreases count
+
+  if count == 0 { return start }
+  with_pair(
+    with_pairs(start, readings, count - 1),
+    readings[2 * count - 2],
+    readings[2 * count - 1],
+  )
+}
+
+pub spec fn with_pair(sums: Sums, humidity_reading: F32, temperature_reading: F32) -> Sums {
+  if not humidity_reading.is_finite() or not temperature_reading.is_finite() { return sums }
+  relative = humidity(humidity_reading) else return sums
+  degrees = temperature(temperature_reading) else return sums
+  Sums {
+    used: sums.used + 1,
+    humidity: sums.humidity + relative.units,
+    temperature: sums.temperature + degrees.units,
+    vapor: sums.vapor + air.vapor_pressure(relative, degrees),
+  }
 }
