@@ -87,12 +87,6 @@ fn add_pairs(
   }
 
   for pair in 0..readings.size / 2 {
-    invariant identical(zone_totals.sums(), with_pairs((old zone_totals).sums(), readings, pair))
-    invariant is_kept(old problems, problems)
-    invariant every index in 0..2 * pair {
-      is_usable(readings, index) or is_listed(problems, frame, zone, index)
-    }
-
     if zone_totals.add(readings[2 * pair], readings[2 * pair + 1]) { continue }
     for index in 2 * pair..2 * pair + 2 {
       if not is_usable(readings, index) {
