@@ -9,8 +9,11 @@
   100%. The report counts each zone's clamped readings, so that such a sensor still shows.
 - **Which finite temperatures can't be used?** The spec gives no range, but a vapor pressure formula
   has one. A temperature that rounds to below -80 °C or above 100 °C is listed and left out.
-- **Should frames have a checksum?** The spec names none, so they don't. A frame that lost or gained
-  bytes is rejected, but a flipped bit in a zone or a reading goes unnoticed.
+- **Should frames have a checksum?** The spec names none, so they don't. Damage is noticed only if
+  it breaks an escape or makes the count and the length disagree, so a flipped bit in a zone or a
+  reading can go unnoticed.
+- **Is a NaN inside a rejected frame listed?** "Always listed" meets "never partly read" there. The
+  frame is listed once, and its readings aren't looked at.
 
 ## Rules that must always hold
 1. A NaN or infinite reading is never used in any result.
@@ -19,3 +22,17 @@
 4. A reported dew point is never above the temperature it came from.
 5. A frame whose count disagrees with its length is rejected whole, and never partly read.
 6. Every usable pair of readings in a sound frame counts once, and only for its own zone.
+
+## Other rules
+- If either reading of a pair is bad, the whole pair is left out. Each bad reading gets a line.
+- Frames are numbered from 1 in the order of the capture, rejected ones included, and so are the
+  pairs of a frame. An end byte with nothing before it isn't a frame.
+- A frame is also rejected if it has a broken escape, or if the capture stops before its end byte.
+- A rejected frame is listed under the zone in its first two bytes, which may be damaged too.
+- A zone has a row if any frame of its was accepted, and rows are in order of zone.
+- Every used pair has the same weight in its zone's means, and halves round away from zero.
+- A result that doesn't exist is `-` in the table and empty in CSV. That's every result of a zone
+  with no used pair, the dew point of one whose humidities are all 0, and the humidity ratio of one
+  whose mean vapor pressure reaches the stated air pressure.
+- The air pressure can be any finite number above 0.
+- Below 0 °C, humidity and dew point are still over liquid water, and not over ice.
