@@ -1,11 +1,11 @@
 // Compares the whole command with a slow model, which uses none of the program's code.
 import half { F16 }
-import server/scenarios { run_command }
+import server/scenarios { CommandResult, run_command, write_file }
 import ./captures { capture_of }
 import ./main
 
 // Most bit patterns are absurd as readings, so the first case keeps to the range of real ones.
-type Reading = ordinary(Sixteenths) | any_bits(u16) | nan | infinite
+type Reading = ordinary(Sixteenths) | any_bits(u16) | nan | infinite | escaped
 type Sixteenths = Int where -100 <= it <= 1700
 type Zone = u16 where it <= 2
 type Damage = intact | also_intact | lost_byte(u8) | extra_byte | extra_pair
@@ -17,6 +17,7 @@ fn half_of(reading: Reading) -> F16 {
     :any_bits(bits) => F16.from_bits(bits)
     :nan => F16.from_bits(0xfc01)
     :infinite => F16.from_bits(0x7c00)
+    :escaped => F16.from_bits(0xc0db)  // This is -2.43, and both of its bytes need an escape.
   }
 }
 
@@ -80,41 +81,157 @@ fn check_results(cells: [Str], used: [(F64, F64)]) {
   }
 }
 
-test "the command agrees with a plain model" (capture: List<Sent>) with scenarios {
-  var used = Map<u16, List<(F64, F64)>>(), unused = [0; 3], clamped = [0; 3], listed = List<Text>()
-  for index, sent in capture {
-    place = "frame {index + 1}, zone {sent.zone}"
-    if sent.damage is not :intact | :also_intact {
-      listed.push("{place}: rejected")
-      continue
+// What the command should make of the frames so far. `listed` has the start of each problem's line.
+type Model { frame_count: Int = 0, zones: Map<u16, ZoneModel> = Map(), listed: List<Text> = [] }
+
+data ZoneModel { used: List<(F64, F64)> = [], unused: Int = 0, clamped: Int = 0 }
+
+fn Model.reject(edit self, zone: u16?, reason: Str) {
+  @frame_count += 1
+  named = if zone is some(number) { "zone {number}" } else { "no zone" }
+  @listed.push("frame {@frame_count}, {named}: rejected, as {reason}")
+}
+
+fn Model.accept(edit self, zone: u16, pairs: [(F16, F16)]) {
+  @frame_count += 1
+  edit sums = @zones.get_or_insert(zone, ZoneModel {})
+  for pair, (first, second) in pairs {
+    place = "frame {@frame_count}, zone {zone}: pair {pair + 1}'s"
+    h = (F64(first.to_f32()) * 10.0).round() / 10.0
+    t = (F64(second.to_f32()) * 100.0).round() / 100.0
+    if not h.is_finite() { @listed.push("{place} humidity is {words_for(first)}") }
+    if not (-80.0 <= t <= 100.0) { @listed.push("{place} temperature is {words_for(second)}") }
+    if h.is_finite() and -80.0 <= t <= 100.0 {
+      sums.used.push((h.clamp(0.0, 100.0), t))
+      sums.clamped += Int(h < 0.0 or h > 100.0)
+    } else {
+      sums.unused += 1
+    }
+  }
+}
+
+fn words_for(reading: F16) -> Text {
+  match reading.bits() {
+    0x7c00 => "+infinity"
+    0xfc00 => "-infinity"
+    0x7c01..=0x7fff | 0xfc01..=0xffff => "NaN"
+    else => "{reading.to_f32()} °C"
+  }
+}
+
+// Reads a capture a byte at a time, as README.md describes it.
+fn model_of(capture: [u8]) -> Model {
+  var model = Model {}, frame = List<u8>(), has_begun = false, is_escaped = false, is_broken = false
+  for byte in capture {
+    if byte == 0xc0 {
+      if is_broken or is_escaped {
+        model.reject(frame.le16(0), "it has a broken escape")
+      } else if has_begun {
+        model.read_frame(frame)
+      }
+
+      (frame, is_escaped, is_broken) = ([], false, false)
+    } else if is_escaped {
+      is_escaped = false
+      is_broken = byte is not 0xdc | 0xdd
+      if not is_broken {
+        frame.push(if byte == 0xdc { 0xc0 } else { 0xdb })
+      }
+    } else if not is_broken {
+      if byte == 0xdb { is_escaped = true } else { frame.push(byte) }
     }
 
-    edit zone_used = used.get_or_insert(sent.zone, [])
-    for pair, (first, second) in sent.pairs {
-      h = (F64(half_of(first).to_f32()) * 10.0).round() / 10.0
-      t = (F64(half_of(second).to_f32()) * 100.0).round() / 100.0
-      if not h.is_finite() { listed.push("{place}: pair {pair + 1}'s humidity") }
-      if not (-80.0 <= t <= 100.0) { listed.push("{place}: pair {pair + 1}'s temperature") }
-      if h.is_finite() and -80.0 <= t <= 100.0 {
-        zone_used.push((h.clamp(0.0, 100.0), t))
-        clamped[sent.zone] += Int(h < 0.0 or h > 100.0)
-      } else {
-        unused[sent.zone] += 1
-      }
+    has_begun = byte != 0xc0
+  }
+
+  if has_begun { model.reject(frame.le16(0), "the capture ends inside it") }
+  model
+}
+
+fn Model.read_frame(edit self, frame: [u8]) {
+  (some(zone), some(count)) = (frame.le16(0), frame.le16(2))
+    else return @reject(frame.le16(0), "it has only {frame.size} byte")
+
+  needed = 4 + 4 * Int(count)
+  if frame.size != needed {
+    return @reject(zone, "a count of {count} needs {needed} bytes but it has {frame.size}")
+  }
+
+  var pairs = List<(F16, F16)>()
+  for at in 4..frame.size by 4 {
+    pairs.push((F16.from_bits(frame.load_le16(at)), F16.from_bits(frame.load_le16(at + 2))))
+  }
+
+  @accept(zone, pairs)
+}
+
+fn Model.check(self, result: CommandResult) {
+  expect result.exit_code == Int(not @listed.is_empty())
+  expect result.stderr.lines().size == @listed.size
+  for index, line in result.stderr.lines() { expect line.starts_with(@listed[index]) }
+
+  rows = result.stdout.lines()
+  expect rows.size == 1 + @zones.size
+  for index, zone in @zones.keys().sorted() {
+    sums = @zones[zone]
+    expect rows[1 + index].starts_with("{zone},{sums.used.size},{sums.unused},{sums.clamped},")
+    check_results(rows[1 + index].split(',').list()[4..8], sums.used)
+  }
+}
+
+test "the command agrees with a plain model" (capture: List<Sent>) with scenarios {
+  var model = Model {}
+  for sent in capture {
+    if sent.damage is :intact | :also_intact {
+      model.accept(sent.zone, sent.pairs.map(((h, t)) => (half_of(h), half_of(t))))
+    } else {
+      model.reject(sent.zone, "")
     }
   }
 
+  input = capture_of(capture.map(sent => bytes_of(sent)))
   scenarios.run(main.main, autostart: false, () => {
-    result = run_command("- -p 900 --csv", input: capture_of(capture.map(sent => bytes_of(sent))))
-    expect result.exit_code == Int(not listed.is_empty())
-    expect result.stderr.lines().size == listed.size
-    for index, line in result.stderr.lines() { expect line.starts_with(listed[index]) }
+    model.check(run_command("- -p 900 --csv", input: input))
+  })
+}
 
-    rows = result.stdout.lines()
-    expect rows.size == 1 + used.size
-    for index, zone in used.keys().sorted() {
-      expect rows[1 + index].starts_with("{zone},{used[zone].size},{unused[zone]},{clamped[zone]},")
-      check_results(rows[1 + index].split(',').list()[4..8], used[zone])
-    }
+// What can happen to a frame once it has been escaped. A number chooses the byte.
+type Noise =
+  | quiet
+  | lost_end
+  | stray_end(u8)
+  | stray_escape(u8)
+  | escape_before_end
+  | lost_escape
+  | wrong_escape(u8)
+  | flipped_bit(u8)
+
+fn wire_bytes(sent: Sent, noise: Noise) -> List<u8> {
+  var wire = capture_of([bytes_of(sent)])
+  size = wire.size
+  match noise {
+    :quiet => {}
+    :lost_end => wire.truncate(size - 1)
+    :stray_end(at) => wire.insert(Int(at) % size, 0xc0)
+    :stray_escape(at) => wire.insert(Int(at) % size, 0xdb)
+    :escape_before_end => wire.insert(size - 1, 0xdb)
+    :lost_escape => if wire.find(0xdb) is some(at) { _ = wire.remove(at) }
+    :wrong_escape(byte) => if wire.find_last(0xdb) is some(at) { wire[at + 1] = byte }
+    :flipped_bit(bit) => wire[Int(bit) / 8 % size] ^= u8(1) << (bit % 8)
+  }
+
+  wire
+}
+
+test "the command agrees with it when escapes and end bytes are damaged" (
+  frames: List<(Sent, Noise)>,
+  first_read: u8,
+) with scenarios {
+  // The first read of a file takes 4 KB, so these empty frames make it end among the real ones.
+  padding = List.filled(4096 - Int(first_read), u8(0xc0))
+  capture = frames.flat_map(((sent, noise)) => wire_bytes(sent, noise))
+  scenarios.run(main.main, autostart: false, () => {
+    write_file("day", padding + capture)
+    model_of(capture).check(run_command("day -p 900 --csv"))
   })
 }
