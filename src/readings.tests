@@ -53,3 +53,28 @@ test "every half float is refused, or is rounded to the nearest value allowed" {
     }
   }
 }
+
+// A half float is a whole number of 2^-24ths, so this rounds one with no floats at all.
+fn rounded_exactly(bits: Int, scale: Int) -> Int {
+  exponent = bits / 1024 % 32
+  steps = if exponent == 0 { bits % 1024 } else { (1024 + bits % 1024) << (exponent - 1) }
+  magnitude = (steps * scale + (1 << 23)) >> 24
+  if bits >= 0x8000 { -magnitude } else { magnitude }
+}
+
+test "every finite half float rounds away from zero at a tie, and is clamped after that" {
+  for bits in 0..0x1_0000 {
+    if bits & 0x7c00 == 0x7c00 { continue }
+    reading = F16.from_bits(u16(bits)).to_f32()
+    in_tenths = rounded_exactly(bits, 10)
+    expect humidity(reading)?.units == in_tenths.clamp(0, 1000)
+    expect is_clamped(reading) == not (0 <= in_tenths <= 1000)
+
+    in_hundredths = rounded_exactly(bits, 100)
+    if -8000 <= in_hundredths <= 10_000 {
+      expect temperature(reading)?.units == in_hundredths
+    } else {
+      expect temperature(reading) is none
+    }
+  }
+}
