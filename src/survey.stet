@@ -40,7 +40,7 @@ pub fn Survey.add_frame(edit self, bytes: [u8], flaw: Flaw?, edit problems: List
     }
   }
 
-  // A sound frame adds each usable pair once to its own zone, and changes no other.
+  // A sound frame adds each pair once to its own zone, as used or unused, and changes no other.
   claim if is_sound {
     zone = u16(frames.zone_in(bytes))
     sent = frames.readings_in(bytes[4..])
@@ -118,9 +118,5 @@ spec fn is_kept(before: [Problem], after: [Problem]) -> Bool {
 }
 
 spec fn sums_of(zones: Map<u16, Totals>, zone: u16) -> Sums {
-  if zones.get(zone) is some(found) {
-    found.sums()
-  } else {
-    Sums { used: 0, humidity: 0, temperature: 0, vapor: 0.0 }
-  }
+  if zones.get(zone) is some(found) { found.sums() } else { Sums {} }
 }

@@ -11,7 +11,7 @@ pub type Totals {
   pub readonly temperature_hundredths: Int = 0,
   pub readonly vapor: F64 = 0.0,
 }
-  claim @used >= 0
+  claim 0 <= @clamped <= @used and @unused >= 0
   claim 0 <= @humidity_tenths <= 1000 * @used
   claim -8000 * @used <= @temperature_hundredths <= 10_000 * @used
 
@@ -29,6 +29,9 @@ pub fn Totals.add(edit self, humidity_reading: F32, temperature_reading: F32) ->
   claim result
     == (humidity(humidity_reading) is not none and temperature(temperature_reading) is not none)
   claim identical(@sums(), with_pair((old self).sums(), humidity_reading, temperature_reading))
+
+  // Every pair is counted once, as used or as unused.
+  claim @used == old @used + Int(result) and @unused == old @unused + Int(not result)
 
   // A NaN or an infinity changes nothing but the count of unused pairs.
   claim if not humidity_reading.is_finite() or not temperature_reading.is_finite() {
@@ -76,12 +79,21 @@ fn rounded_mean(sum: Int, count: Int) -> Int {
   sum.mul_div(1, count, :half_up) else panic("a mean is no larger than its sum")
 }
 
-// All that a Climate is worked out from, for claims.
-pub spec data Sums { used: Int, humidity: Int, temperature: Int, vapor: F64 }
+// All that a zone's row is worked out from, for claims.
+pub spec data Sums {
+  used: Int = 0,
+  unused: Int = 0,
+  clamped: Int = 0,
+  humidity: Int = 0,
+  temperature: Int = 0,
+  vapor: F64 = 0.0,
+}
 
 pub spec fn Totals.sums(self) -> Sums {
   Sums {
     used: @used,
+    unused: @unused,
+    clamped: @clamped,
     humidity: @humidity_tenths,
     temperature: @temperature_hundredths,
     vapor: @vapor,
@@ -92,6 +104,7 @@ pub spec fn Totals.sums(self) -> Sums {
 pub spec fn with_pairs(start: Sums, readings: [F32], count: Int) -> Sums {
   require 0 <= 2 * count <= readings.size
   decreases count
+  claim result.used + result.unused == start.used + start.unused + count
 
   if count == 0 { return start }
   with_pair(
@@ -102,11 +115,14 @@ pub spec fn with_pairs(start: Sums, readings: [F32], count: Int) -> Sums {
 }
 
 pub spec fn with_pair(sums: Sums, humidity_reading: F32, temperature_reading: F32) -> Sums {
-  if not humidity_reading.is_finite() or not temperature_reading.is_finite() { return sums }
-  relative = humidity(humidity_reading) else return sums
-  degrees = temperature(temperature_reading) else return sums
+  left_out = Sums { ..sums, unused: sums.unused + 1 }
+  if not humidity_reading.is_finite() or not temperature_reading.is_finite() { return left_out }
+  relative = humidity(humidity_reading) else return left_out
+  degrees = temperature(temperature_reading) else return left_out
   Sums {
     used: sums.used + 1,
+    unused: sums.unused,
+    clamped: sums.clamped + Int(is_clamped(humidity_reading)),
     humidity: sums.humidity + relative.units,
     temperature: sums.temperature + degrees.units,
     vapor: sums.vapor + air.vapor_pressure(relative, degrees),
