@@ -59,6 +59,13 @@ pub fn Totals.climate(self, pressure: AirPressure) -> Climate? {
   claim (result is none) == (@used == 0)
   claim if result is some(climate) { 0 <= climate.humidity <= 100 }
   claim if result is some(climate) and climate.dew_point is some(dew) { dew <= climate.temperature }
+  claim if result is some(climate) {
+    vapor = @vapor / F64(@used)
+    is_rounded_mean(climate.humidity.units, @humidity_tenths, @used)
+      and is_rounded_mean(climate.temperature.units, @temperature_hundredths, @used)
+      and climate.dew_point == air.dew_point(vapor, climate.temperature)
+      and identical(climate.humidity_ratio, air.humidity_ratio(vapor, pressure))
+  }
 
   if @used == 0 { return none }
   mean_humidity: Humidity = Percent.units(rounded_mean(@humidity_tenths, @used))
@@ -74,9 +81,15 @@ pub fn Totals.climate(self, pressure: AirPressure) -> Climate? {
 
 fn rounded_mean(sum: Int, count: Int) -> Int {
   require count > 0
-  claim 2 * (result * count - sum).abs() <= count
+  claim is_rounded_mean(result, sum, count)
 
   sum.mul_div(1, count, :half_up) else panic("a mean is no larger than its sum")
+}
+
+// Whether `mean` is the whole number nearest to sum / count. A half goes away from zero.
+spec fn is_rounded_mean(mean: Int, sum: Int, count: Int) -> Bool {
+  twice_error = 2 * (mean * count - sum)
+  if sum >= 0 { -count < twice_error <= count } else { -count <= twice_error < count }
 }
 
 // All that a zone's row is worked out from, for claims.
