@@ -24,6 +24,8 @@ pub fn parse(bytes: [u8]) -> Frame fails Rejection {
     result.zone == zone_in(bytes) and result.payload == bytes[4..]
   }
 
+  claim if fails rejection { rejection == rejection_of(bytes) }
+
   if bytes.size < header_size { fail :no_header(bytes.size) }
   count = bytes.load_le16(2)
   if bytes.size != size_for(count) { fail :wrong_count(count, bytes.size) }
@@ -64,6 +66,14 @@ pub spec fn readings_in(payload: [u8]) -> [F32] {
 
 pub spec fn count_agrees(bytes: [u8]) -> Bool {
   bytes.size >= 4 and bytes.size == 4 + 4 * (bytes[2] + 256 * bytes[3])
+}
+
+// Why a frame whose count doesn't agree is rejected.
+pub spec fn rejection_of(bytes: [u8]) -> Rejection {
+  require bytes.size <= 1 << 56
+
+  if bytes.size < 4 { return :no_header(bytes.size) }
+  :wrong_count(u16(bytes[2] + 256 * bytes[3]), bytes.size)
 }
 
 pub spec fn zone_in(bytes: [u8]) -> Int {

@@ -24,13 +24,17 @@ pub fn Survey.add_frame(edit self, bytes: [u8], flaw: Flaw?, edit problems: List
   spec is_sound = flaw is none and frames.count_agrees(bytes)
   claim @frame_count == old @frame_count + 1
 
-  // A frame that isn't sound changes no result, and is listed.
+  // A frame that isn't sound changes no result.
   claim if not is_sound { identical(@zones, old @zones) }
+
+  // The list grows by just this frame's faults, each under the frame's number and zone.
+  claim identical(entries(problems), entries(old problems) + entries_for(@frame_count, bytes, flaw))
+
+  // So a frame that isn't sound is listed once, and no NaN or infinity in a sound one is missed.
   claim if not is_sound {
     problems.size == (old problems).size + 1 and problems[problems.size - 1].frame == @frame_count
   }
 
-  // Nothing is dropped from the list, and a sound frame's NaNs and infinities are all added to it.
   claim is_kept(old problems, problems)
   claim if is_sound {
     every index, reading in frames.readings_in(bytes[4..]) {
@@ -46,6 +50,8 @@ pub fn Survey.add_frame(edit self, bytes: [u8], flaw: Flaw?, edit problems: List
     sent = frames.readings_in(bytes[4..])
     identical(sums_of(@zones, zone), with_pairs(sums_of(old @zones, zone), sent, sent.size / 2))
   }
+
+  claim if is_sound { @zones.has(u16(frames.zone_in(bytes))) }
 
   claim every other: u16 {
     if is_sound and other != frames.zone_in(bytes) {
@@ -81,12 +87,21 @@ fn add_pairs(
     zone_totals.sums(),
     with_pairs((old zone_totals).sums(), readings, readings.size / 2),
   )
+  claim identical(
+    entries(problems),
+    entries(old problems) + bad_readings(frame, zone, readings, readings.size),
+  )
   claim is_kept(old problems, problems)
   claim every index in 0..readings.size {
     is_usable(readings, index) or is_listed(problems, frame, zone, index)
   }
 
   for pair in 0..readings.size / 2 {
+    invariant identical(
+      entries(problems),
+      entries(old problems) + bad_readings(frame, zone, readings, 2 * pair),
+    )
+
     if zone_totals.add(readings[2 * pair], readings[2 * pair + 1]) { continue }
     for index in 2 * pair..2 * pair + 2 {
       if not is_usable(readings, index) {
@@ -101,6 +116,44 @@ fn is_usable(readings: [F32], index: Size) -> Bool {
 
   reading = readings[index]
   if index % 2 == 0 { humidity(reading) is not none } else { temperature(reading) is not none }
+}
+
+// A Problem, for claims.
+pub spec data Entry { frame: Int, zone: Int?, fault: Fault }
+
+pub spec fn entries(problems: [Problem]) -> [Entry] {
+  problems.map(problem => Entry {
+    frame: problem.frame,
+    zone: problem.zone.map(zone => Int(zone)),
+    fault: problem.fault,
+  })
+}
+
+// All that has to be listed for one frame, in order.
+spec fn entries_for(frame: Int, bytes: [u8], flaw: Flaw?) -> [Entry] {
+  require bytes.size <= 1 << 56
+
+  zone: Int? = if bytes.size >= 2 { frames.zone_in(bytes) } else { none }
+  if flaw is some(found) { return [Entry { frame, zone, fault: :flawed(found) }] }
+  if not frames.count_agrees(bytes) {
+    return [Entry { frame, zone, fault: :rejected(frames.rejection_of(bytes)) }]
+  }
+
+  readings = frames.readings_in(bytes[4..])
+  bad_readings(frame, frames.zone_in(bytes), readings, readings.size)
+}
+
+// An entry for each of the first `count` readings that can't be used.
+spec fn bad_readings(frame: Int, zone: Int, readings: [F32], count: Int) -> [Entry] {
+  require 0 <= count <= readings.size <= 1 << 56
+  decreases count
+
+  if count == 0 { return [] }
+  index = count - 1
+  earlier = bad_readings(frame, zone, readings, index)
+  reading = readings[index]
+  if reading.is_finite() and (index % 2 == 0 or temperature(reading) is not none) { return earlier }
+  earlier + [Entry { frame, zone, fault: :bad_reading(index, reading) }]
 }
 
 spec fn is_listed(problems: [Problem], frame: Int, zone: Int, index: Int) -> Bool {
