@@ -178,3 +178,39 @@ spec fn is_well_escaped(escaped: [u8]) -> Bool {
   if first != 0xdb { return is_well_escaped(escaped[1..]) }
   escaped.get(1) is some(0xdc | 0xdd) and is_well_escaped(escaped[2..])
 }
+
+// What a sensor sends for a frame's bytes, before the end byte.
+pub spec fn escaped_form(bytes: [u8]) -> [u8] {
+  claim every byte in result { byte != 0xc0 }
+  claim result.size >= bytes.size
+
+  first = bytes.first() else return []
+  sent: [u8] = match first {
+    0xc0 => [0xdb, 0xdc]
+    0xdb => [0xdb, 0xdd]
+    else => [first]
+  }
+
+  sent + escaped_form(bytes[1..])
+}
+
+// A frame that's sent properly arrives whole, however damaged the frames before it are.
+pub proof fn sent_frame_arrives(before: [u8], bytes: [u8], max_size: u32) {
+  require before.size == 0 or before[before.size - 1] == 0xc0
+  require 0 < bytes.size <= max_size
+  claim frames_in(before + escaped_form(bytes) + [0xc0], max_size)
+    == frames_in(before, max_size) + [Cut { bytes, flaw: none }]
+
+  no_end(before, escaped_form(bytes), max_size)
+  unescaping_undoes_escaping(bytes)
+}
+
+// A frame with no flaw stands for every byte between two end bytes, so its length is the one sent.
+pub proof fn flawless_frame_was_sent(escaped: [u8], max_size: u32) {
+  require every byte in escaped { byte != 0xc0 }
+  claim if cut_of(escaped, max_size).flaw is none {
+    escaped_form(cut_of(escaped, max_size).bytes) == escaped
+  }
+
+  escaping_undoes_unescaping(escaped)
+}

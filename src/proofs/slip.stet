@@ -43,3 +43,18 @@ proof fn no_end(before: [u8], run: [u8], max_size: u32) {
 
   if run.size > 0 { no_end(before, run[..run.size - 1], max_size) }
 }
+
+proof fn unescaping_undoes_escaping(bytes: [u8]) {
+  claim unescaped(escaped_form(bytes)) == bytes and is_well_escaped(escaped_form(bytes))
+
+  if bytes.size > 0 { unescaping_undoes_escaping(bytes[1..]) }
+}
+
+proof fn escaping_undoes_unescaping(escaped: [u8]) {
+  require every byte in escaped { byte != end_byte }
+  claim if is_well_escaped(escaped) { escaped_form(unescaped(escaped)) == escaped }
+
+  if escaped.size > 0 and is_well_escaped(escaped) {
+    escaping_undoes_unescaping(escaped[if escaped[0] == escape_byte { 2 } else { 1 }..])
+  }
+}
