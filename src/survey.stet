@@ -1,7 +1,7 @@
 // Goes through a capture's frames. It keeps each zone's totals, and lists what it can't use.
 import ./frames { Rejection }
 import ./readings { humidity, temperature }
-import ./slip { Flaw }
+import ./slip { Cut, Flaw }
 import ./totals { Sums, Totals, with_pairs }
 
 pub type Fault =
@@ -15,14 +15,17 @@ pub data Problem { frame: Int, zone: u16?, fault: Fault }
 pub type Survey {
   pub readonly zones: Map<u16, Totals> = Map(),
   pub readonly frame_count: Int = 0,
-  readings: List<F32> = [],  // Scratch space.
+  pub readonly seen: ProofOnly<List<Cut>> = proof_only([]),  // Every frame so far.
+  readings: List<F32> = [],                                  // Scratch space.
 }
+  claim @frame_count == @seen.size
+  claim are_totals_of(@zones, @seen)
 
 pub fn Survey.new() -> Survey { Survey {} }
 
 pub fn Survey.add_frame(edit self, bytes: [u8], flaw: Flaw?, edit problems: List<Problem>) {
   spec is_sound = flaw is none and frames.count_agrees(bytes)
-  claim @frame_count == old @frame_count + 1
+  claim @frame_count == old @frame_count + 1 and @seen == old @seen + [Cut { bytes, flaw }]
 
   // A frame that isn't sound changes no result.
   claim if not is_sound { identical(@zones, old @zones) }
@@ -60,6 +63,7 @@ pub fn Survey.add_frame(edit self, bytes: [u8], flaw: Flaw?, edit problems: List
   }
 
   @frame_count += 1
+  @seen = proof_only(@seen + [Cut { bytes, flaw }])
   if flaw is some(found) {
     problems.push(Problem { frame: @frame_count, zone: bytes.le16(0), fault: :flawed(found) })
     return
@@ -116,6 +120,26 @@ fn is_usable(readings: [F32], index: Size) -> Bool {
 
   reading = readings[index]
   if index % 2 == 0 { humidity(reading) is not none } else { temperature(reading) is not none }
+}
+
+// Whether there's a row for just the zones with a sound frame, and each has just its own pairs.
+pub spec fn are_totals_of(zones: Map<u16, Totals>, cuts: [Cut]) -> Bool {
+  every zone: u16 {
+    zones.has(zone) == cuts.any(cut => is_sound_for(cut, zone))
+      and identical(sums_of(zones, zone), zone_sums(cuts, zone))
+  }
+}
+
+spec fn is_sound_for(cut: Cut, zone: u16) -> Bool {
+  cut.flaw is none and frames.count_agrees(cut.bytes) and frames.zone_in(cut.bytes) == zone
+}
+
+spec fn zone_sums(cuts: [Cut], zone: u16) -> Sums {
+  last = cuts.last() else return Sums {}
+  earlier = zone_sums(cuts[..cuts.size - 1], zone)
+  if not is_sound_for(last, zone) { return earlier }
+  sent = frames.readings_in(last.bytes[4..])
+  with_pairs(earlier, sent, sent.size / 2)
 }
 
 // A Problem, for claims.
