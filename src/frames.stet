@@ -68,6 +68,11 @@ pub spec fn count_agrees(bytes: [u8]) -> Bool {
   bytes.size >= 4 and bytes.size == 4 + 4 * (bytes[2] + 256 * bytes[3])
 }
 
+// The splitter's limit never costs a frame whose count agrees.
+pub proof fn every_count_fits(bytes: [u8]) {
+  claim if count_agrees(bytes) { bytes.size <= max_size }
+}
+
 // Why a frame whose count doesn't agree is rejected.
 pub spec fn rejection_of(bytes: [u8]) -> Rejection {
   require bytes.size <= 1 << 56

@@ -23,9 +23,27 @@ type Failure = read_failed(Text) | write_failed(Text)
 
 // Returns whether all of the capture could be used.
 fn read_capture(path: Path?, edit results: Survey) -> Bool {
+  claim never uses files except [files.read]
+
+  // The frames that are handed to the survey are the file's, each once and in order.
+  claim every contents: List<u8> {
+    if succeeds and path is some(file) and io.holds(file.display(), contents) {
+      slip.handed_over() == slip.frames_in(contents, frames.max_size)
+    }
+  }
+
   var reader = io.reader_or_stdin(path), splitter = Splitter(frames.max_size)
   var problems = List<Problem>(), is_clean = true
   loop {
+    invariant splitter.max_frame_size == frames.max_size and reader.end == system.no_limit
+    invariant if path is some(file) { reader.name == file.display() }
+    invariant slip.handed_over() == slip.ended_frames(splitter.fed, frames.max_size)
+    invariant every contents: List<u8> {
+      if io.holds(reader.name, contents) {
+        reader.position() <= contents.size and splitter.fed == contents[..reader.position()]
+      }
+    }
+
     is_at_end = reader.fill(1) == 0
     if is_at_end {
       splitter.finish((bytes, flaw) => results.add_frame(bytes, flaw, edit problems))
