@@ -1,7 +1,7 @@
 // The physics of moist air. Every pressure is in hectopascals.
 import ./readings { Celsius, Humidity, Temperature, coldest, hottest }
 
-must only panic explicitly
+must not panic
 
 pub type AirPressure = F64 where it > 0.0 and it.is_finite(), "has to be a number above 0"
 
@@ -12,6 +12,9 @@ const buck_b = 18.678
 const buck_c = 257.14
 const buck_d = 234.5
 
+// The equation falls to 0 at -c, so any vapor at all has a dew point of at least this.
+const lowest_dew_point: Celsius = -257.13
+
 // A thousand times the ratio of water's molar mass to dry air's.
 const grams_per_kilogram = 621.945
 
@@ -21,31 +24,54 @@ const temperature_count = hottest.units - coldest.units + 1
 const saturation_pressures: List<F64> =
   List.filled_by(temperature_count, i => saturation_pressure(Celsius.units(coldest.units + i)))
 
+// The prover can't follow `exp`, so the build checks the table.
+const are_pressures_sane: Bool = saturation_pressures.all(pressure => 0.001 <= pressure <= 1100.0)
+
 pub fn vapor_pressure(humidity: Humidity, temperature: Temperature) -> F64 {
+  claim 0.0 <= result <= 1101.0
+  claim if humidity == 0 { result == 0.0 } else { result >= 1e-7 }
+
+  prove are_pressures_sane
   F64(humidity.units) * 0.001 * saturation_pressures[temperature.units - coldest.units]
 }
 
-fn saturation_pressure(temperature: Temperature) -> F64 {
-  t = F64(temperature)
-  buck_a * ((buck_b - t / buck_d) * t / (buck_c + t)).exp()
+fn saturation_pressure(temperature: Temperature) -> F64 { buck(F64(temperature)) }
+
+fn buck(t: F64) -> F64 { buck_a * ((buck_b - t / buck_d) * t / (buck_c + t)).exp() }
+
+// Whether this much vapor has a dew point that rounds to this many hundredths of a degree, or more.
+fn condenses_at(vapor: F64, hundredths: Int) -> Bool {
+  buck((F64(hundredths) - 0.5) / 100.0) <= vapor
 }
 
 // Returns none for perfectly dry air, which has no dew point. `vapor` is a result of
 // `vapor_pressure`, or a mean of them.
 pub fn dew_point(vapor: F64, temperature: Temperature) -> Celsius? {
+  proved require vapor >= 0.0
+  claim terminates
   claim (result is none) == (vapor == 0.0)
   claim if result is some(dew) { dew <= temperature }
+  claim if result is some(dew) {
+    condenses_at(vapor, dew.units)
+      and (dew == temperature or not condenses_at(vapor, dew.units + 1))
+  }
 
   if vapor == 0.0 { return none }
 
-  // Solved for t, Buck's equation is a quadratic, and this is its lower root.
-  log = (vapor / buck_a).ln()
-  slope = buck_b - log
-  root = buck_d / 2.0 * (slope - (slope * slope - 4.0 * log * buck_c / buck_d).sqrt())
-  hundredths = (root * 100.0).round().to_int() else panic("no usable reading has that much vapor")
+  // A mean of vapor pressures can be more than air at the mean temperature could hold, so the
+  // search goes no higher than that.
+  var low = lowest_dew_point.units, high = temperature.units
+  while low < high {
+    invariant lowest_dew_point.units <= low <= high <= temperature.units
+    invariant condenses_at(vapor, low)
+    invariant high == temperature.units or not condenses_at(vapor, high + 1)
+    decreases high - low
 
-  // A mean of vapor pressures can be more than air at the mean temperature could hold.
-  min(Celsius.units(hundredths), temperature)
+    middle = high - (high - low) / 2
+    if condenses_at(vapor, middle) { low = middle } else { high = middle - 1 }
+  }
+
+  Celsius.units(low)
 }
 
 // Returns the grams of water in the air for each kilogram of dry air, or none if the vapor alone

@@ -39,6 +39,23 @@ test "air that's cooled to its dew point is saturated" (
   expect is_within(saturation_pressure(cooled), vapor_pressure(humidity, temperature), 0.001)
 }
 
+// Solved for t, Buck's equation is a quadratic, and this is its lower root.
+fn solved_dew_point(vapor: F64) -> F64 {
+  log = (vapor / 6.1121).ln()
+  slope = 18.678 - log
+  234.5 / 2.0 * (slope - (slope * slope - 4.0 * log * 257.14 / 234.5).sqrt())
+}
+
+test "the search finds the root of Buck's equation, however thinly the vapor is spread" (
+  humidity: Humidity,
+  temperature: Temperature,
+  dry_pairs: u32,
+) {
+  vapor = vapor_pressure(humidity, temperature) / (1.0 + F64(dry_pairs))
+  dew = dew_point(vapor, 100) else return
+  expect (F64(dew) - solved_dew_point(vapor)).abs() <= 0.005_000_001
+}
+
 test "the driest mean that a capture could have still has a dew point" {
   dew = dew_point(vapor_pressure(0.1, -80) / 1e18, -80) else panic("there's some vapor")
   expect -273.15 < dew < -80

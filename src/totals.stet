@@ -14,6 +14,7 @@ pub type Totals {
   claim 0 <= @clamped <= @used and @unused >= 0
   claim 0 <= @humidity_tenths <= 1000 * @used
   claim -8000 * @used <= @temperature_hundredths <= 10_000 * @used
+  claim if @humidity_tenths == 0 { @vapor == 0.0 } else { @vapor >= 1e-7 }
 
 pub data Climate {
   humidity: Percent,
@@ -56,7 +57,9 @@ pub fn Totals.add(edit self, humidity_reading: F32, temperature_reading: F32) ->
 
 // Returns none if no pair was used.
 pub fn Totals.climate(self, pressure: AirPressure) -> Climate? {
+  claim never panics
   claim (result is none) == (@used == 0)
+  claim if result is some(climate) { (climate.dew_point is none) == (@humidity_tenths == 0) }
   claim if result is some(climate) { 0 <= climate.humidity <= 100 }
   claim if result is some(climate) and climate.dew_point is some(dew) { dew <= climate.temperature }
   claim if result is some(climate) {
