@@ -63,8 +63,10 @@ pub fn dew_point(vapor: F64, temperature: Temperature) -> Celsius? {
   var low = lowest_dew_point.units, high = temperature.units
   while low < high {
     invariant lowest_dew_point.units <= low <= high <= temperature.units
+
+    // The dew point is always between the two.
     invariant condenses_at(vapor, low)
-    invariant high == temperature.units or not condenses_at(vapor, high + 1)
+      and (high == temperature.units or not condenses_at(vapor, high + 1))
     decreases high - low
 
     middle = high - (high - low) / 2

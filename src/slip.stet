@@ -106,6 +106,7 @@ fn unescape(escaped: [u8], edit frame: List<u8>) -> Bool {
 
   var at = 0
   while escaped[at..].find(escape_byte) is some(length) {
+    // What's done, and what the rest stands for, make up the whole.
     invariant old frame + unescaped(escaped) == frame + unescaped(escaped[at..])
     invariant is_well_escaped(escaped) == is_well_escaped(escaped[at..])
 
@@ -211,6 +212,4 @@ pub proof fn flawless_frame_was_sent(escaped: [u8], max_size: u32) {
   claim if cut_of(escaped, max_size).flaw is none {
     escaped_form(cut_of(escaped, max_size).bytes) == escaped
   }
-
-  escaping_undoes_unescaping(escaped)
 }

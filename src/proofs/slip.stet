@@ -31,7 +31,6 @@ proof fn start_is_enough(escaped: [u8], kept: Int, size: Int) {
   if size > 0 {
     step = if escaped[0] == escape_byte { 2 } else { 1 }
     start_is_enough(escaped[step..], kept - step, size - 1)
-    prove escaped[..kept][step..] == escaped[step..][..kept - step]
   }
 }
 
@@ -48,13 +47,4 @@ proof fn unescaping_undoes_escaping(bytes: [u8]) {
   claim unescaped(escaped_form(bytes)) == bytes and is_well_escaped(escaped_form(bytes))
 
   if bytes.size > 0 { unescaping_undoes_escaping(bytes[1..]) }
-}
-
-proof fn escaping_undoes_unescaping(escaped: [u8]) {
-  require every byte in escaped { byte != end_byte }
-  claim if is_well_escaped(escaped) { escaped_form(unescaped(escaped)) == escaped }
-
-  if escaped.size > 0 and is_well_escaped(escaped) {
-    escaping_undoes_unescaping(escaped[if escaped[0] == escape_byte { 2 } else { 1 }..])
-  }
 }
