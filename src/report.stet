@@ -8,6 +8,8 @@ import ./slip { Flaw }
 import ./survey { Problem }
 import ./totals { Climate, Totals }
 
+must only panic explicitly
+
 table Column     | heading: Str | unit: Str | csv_name: Str {
   zone           | "zone"       | ""        | "zone"
   used           | "used"       | "pairs"   | "used_pairs"

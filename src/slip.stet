@@ -3,6 +3,8 @@
 // byte.
 part proofs/slip
 
+must only panic explicitly
+
 const end_byte: u8 = 0xc0
 const escape_byte: u8 = 0xdb
 const escaped_end: u8 = 0xdc

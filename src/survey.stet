@@ -4,6 +4,8 @@ import ./readings { humidity, temperature }
 import ./slip { Cut, Flaw }
 import ./totals { Sums, Totals, with_pairs }
 
+must only panic explicitly
+
 pub type Fault =
   | flawed(Flaw)
   | rejected(Rejection)
