@@ -44,19 +44,47 @@ as `DB DC`, and `DB` as `DB DD`. A frame's length is its number of bytes once th
 undone, without the end byte, and has to be 4 + 4 × its count.
 
 ## What's proved
-These hold for every frame, once it has been cut out of the capture:
+**From a capture to its frames**
+- All of a file is cut into the frames that the format above defines, each once and in order, with
+  its escapes undone, wherever the reads happen to fall. That supposes that the file doesn't change.
+- A frame that's passed on as whole stands for every byte between two end bytes. One with a broken
+  escape or no end byte, or that's too long for any count, is marked as such.
+- A frame that's sent properly after an end byte arrives whole, whatever damage came before it.
+
+**From frames to each zone's sums, and the list of problems**
+- A frame that's marked, or whose count disagrees with its length, changes no zone. It's put on the
+  list once, with its number, its zone and the reason. Every other frame is accepted.
 - A NaN or infinite reading never enters the sums that a zone's results come from, and nor does the
-  other reading of its pair. Every usable pair of an accepted frame is added once, to its own zone.
+  other reading of its pair.
 - Every NaN or infinite reading of an accepted frame, and every temperature that's refused, is put
-  on the list of problems with its frame and zone.
-- A frame whose count disagrees with its length changes no zone, and is put on that list.
-- A zone's relative humidity lies between 0 and 100 inclusive, after rounding.
-- A zone's dew point is never above its mean temperature. It's capped there.
+  on the list once, in order, with its frame, zone, place and value. No other reading is.
+- Every pair of an accepted frame is counted once, for its own zone, as used or as unused. Each used
+  pair is added to the sums once, and is counted as clamped if its humidity was.
+- A humidity is rounded to the nearest 0.1% within 0–100, and a temperature to the nearest 0.01 °C.
+  Every temperature from -80 to 100 °C is accepted, and none that's over 0.01 °C outside that.
 - Decoding readings two at a time gives the same values as decoding them one by one.
 
+**From a zone's sums to its results**
+- Its humidity and temperature are the means of its used pairs, with halves rounded away from zero.
+  The humidity lies between 0 and 100 inclusive, after rounding.
+- Its dew point is never above its mean temperature. It's capped there. Below that, it's where the
+  program's saturation curve crosses the zone's mean vapor pressure, to the nearest 0.01 °C. A zone
+  with a used pair lacks one only if its humidities are all 0.
+- Working out those results never crashes, whatever the capture held.
+
 ## What's only tested
-- Cutting a capture into frames and undoing the escapes, wherever the reads happen to fall.
-- The value that each half float decodes to, and its rounding. All 65,536 are tried.
-- The vapor pressures, dew points and humidity ratios, against steam tables and a plain model.
-- The counts of unused and clamped pairs, the printing of results and problems, and the exit codes.
-- That no capture crashes the program. Sums are checked for overflow as it runs.
+- The joins between those three parts, in src/main.stet: that the callback passes each frame on to
+  be added up, and that the sums and the list are then printed. A plain model checks the whole
+  command, on captures with damaged counts, escapes and end bytes.
+- Reading from standard input. It uses the same loop as a file.
+- The value that each half float decodes to, which way it rounds within a millionth of a step of a
+  tie, and just where clamping and refusing start. All 65,536 are tried.
+- The physics: the saturation curve, vapor pressures and humidity ratios, against steam tables and
+  the plain model, and dew points against the solved equation too.
+- The wording and layout of results and problems, and the exit codes.
+- That the command as a whole doesn't crash. The indexes and conversions outside src/main.stet and
+  src/totals.stet are proved safe, but the libraries that read and print aren't covered.
+
+## What's checked as it runs
+- That the counts and sums don't overflow, which would take over 900 trillion pairs or frames.
+- That the air pressure is a finite number above 0.
