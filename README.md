@@ -67,9 +67,9 @@ undone, without the end byte, and has to be 4 + 4 × its count.
 **From a zone's sums to its results**
 - Its humidity and temperature are the means of its used pairs, with halves rounded away from zero.
   The humidity lies between 0 and 100 inclusive, after rounding.
-- Its dew point is never above its mean temperature. It's capped there. Below that, it's where the
-  program's saturation curve crosses the zone's mean vapor pressure, to the nearest 0.01 °C. A zone
-  with a used pair lacks one only if its humidities are all 0.
+- Its dew point is never above its mean temperature. It's capped there. Below that, the zone's mean
+  vapor condenses at the dew point and not 0.01 °C higher, by a formula that's only tested. A zone
+  with a used pair lacks a dew point only if its humidities are all 0.
 - Working out those results never crashes, whatever the capture held.
 
 ## What's only tested
@@ -79,8 +79,8 @@ undone, without the end byte, and has to be 4 + 4 × its count.
 - Reading from standard input. It uses the same loop as a file.
 - The value that each half float decodes to, which way it rounds within a millionth of a step of a
   tie, and just where clamping and refusing start. All 65,536 are tried.
-- The physics: the saturation curve, vapor pressures and humidity ratios, against steam tables and
-  the plain model, and dew points against the solved equation too.
+- The physics: vapor pressures, when vapor condenses, and humidity ratios. They're checked against
+  steam tables and the plain model, and dew points against the solved equation too.
 - The wording and layout of results and problems, and the exit codes.
 - That the command as a whole doesn't crash. The indexes and conversions outside src/main.stet and
   src/totals.stet are proved safe, but the libraries that read and print aren't covered.
