@@ -23,6 +23,13 @@ test "a clean capture gives a table, and lists nothing" with scenarios {
   with_tool(() => expect run_command("day -p 1013.25") == CommandResult { stdout: table_text })
 }
 
+test "the table's ratio is for the pressure that was stated" with scenarios {
+  with_tool(() => {
+    row = run_command("day -p 800").stdout.lines()[2]
+    expect row.words().list().join(" ") == "4 1 0 0 50.0 20.00 9.27 9.224 800"
+  })
+}
+
 test "problems are listed in order, and the rest is still reported" with scenarios {
   capture = capture_of([
     frame_of(0xdbc0, [(F32.nan(), 35.0), (100.5, -2.0)]),  // The zone and the -2 need escapes.
