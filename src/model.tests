@@ -1,6 +1,6 @@
 // Compares the whole command with a slow model, which uses none of the program's code.
 import half { F16 }
-import server/scenarios { CommandResult, run_command, write_file }
+import server/scenarios { CommandResult, run_command, start_command, write_file }
 import ./captures { capture_of }
 import ./main
 
@@ -233,5 +233,28 @@ test "the command agrees with it when escapes and end bytes are damaged" (
   scenarios.run(main.main, autostart: false, () => {
     write_file("day", padding + capture)
     model_of(capture).check(run_command("day -p 900 --csv"))
+  })
+}
+
+test "the command agrees with it when standard input comes a few bytes at a time" (
+  frames: List<(Sent, Noise)>,
+  piece_sizes: List<u8>,
+) with scenarios {
+  capture = frames.flat_map(((sent, noise)) => wire_bytes(sent, noise))
+  scenarios.run(main.main, autostart: false, () => {
+    process = start_command("- -p 900 --csv")
+    var at = 0
+    for size in piece_sizes {
+      end = min(at + 1 + Int(size) % 16, capture.size)
+      process.type_bytes(capture[at..end])
+      scenarios.wait(1s)
+      at = end
+    }
+
+    process.type_bytes(capture[at..])
+    process.close_input()
+    exit_code = process.wait_for_exit(1m) else panic("the input has ended")
+    model_of(capture)
+      .check(CommandResult { exit_code, stdout: process.stdout(), stderr: process.stderr() })
   })
 }

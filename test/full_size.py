@@ -11,13 +11,18 @@ def frame(zone, pairs):
 
 
 def run(capture, exit_code):
-    """Returns the rows of results and the lines of problems."""
+    """Returns the rows of results and the lines of problems, which a file and a pipe both give."""
     with open("capture", "wb") as file:
         file.write(capture)
-    command = [os.environ["PROGRAM"], "capture", "--pressure", "1013.25", "--csv"]
-    done = subprocess.run(command, capture_output=True, text=True, timeout=50)
-    assert done.returncode == exit_code, (done.returncode, done.stderr[:500])
-    return done.stdout.splitlines()[1:], done.stderr.splitlines()
+    outputs = []
+    for source, piped in (("capture", b""), ("-", capture)):
+        command = [os.environ["PROGRAM"], source, "--pressure", "1013.25", "--csv"]
+        done = subprocess.run(command, input=piped, capture_output=True, timeout=50)
+        assert done.returncode == exit_code, (source, done.returncode, done.stderr[:500])
+        outputs.append((done.stdout.decode().splitlines()[1:], done.stderr.decode().splitlines()))
+    from_file, from_pipe = outputs
+    assert from_file == from_pipe
+    return from_file
 
 
 # A day of 250 zones, which each send 60 pairs once a minute.
