@@ -45,8 +45,8 @@ undone, without the end byte, and has to be 4 + 4 × its count.
 
 ## What's proved
 **From a capture to its frames**
-- All of a file is cut into the frames that the format above defines, each once and in order, with
-  its escapes undone, wherever the reads happen to fall. That supposes that the file doesn't change.
+- If a file is read without an error, and doesn't change meanwhile, all of it is cut into the frames
+  that the format above defines, each once and in order, with its escapes undone.
 - A frame that's passed on as whole stands for every byte between two end bytes. One with a broken
   escape or no end byte, or that's too long for any count, is marked as such.
 - A frame that's sent properly after an end byte arrives whole, whatever damage came before it.
@@ -67,18 +67,21 @@ undone, without the end byte, and has to be 4 + 4 × its count.
 **From a zone's sums to its results**
 - Its humidity and temperature are the means of its used pairs, with halves rounded away from zero.
   The humidity lies between 0 and 100 inclusive, after rounding.
-- Its dew point is never above its mean temperature. It's capped there. Below that, the zone's mean
-  vapor condenses at the dew point and not 0.01 °C higher, by a formula that's only tested. A zone
-  with a used pair lacks a dew point only if its humidities are all 0.
+- Its dew point is never above its mean temperature, because it's capped there. Otherwise it's where
+  the zone's mean vapor condenses, to 0.01 °C, by a formula that's only tested.
+- A zone with a used pair lacks a dew point only if its humidities are all 0.
 - Working out those results never crashes, whatever the capture held.
 
 ## What's only tested
-- The joins between those three parts, in src/main.stet: that the callback passes each frame on to
-  be added up, and that the sums and the list are then printed. A plain model checks the whole
-  command, on captures with damaged counts, escapes and end bytes.
-- Reading from standard input. It uses the same loop as a file.
-- The value that each half float decodes to, which way it rounds within a millionth of a step of a
-  tie, and just where clamping and refusing start. All 65,536 are tried.
+- The joins between those three parts: that each frame is passed on to be added up with its mark
+  (`hand_over` in src/slip.stet, and src/main.stet), and that the list and the results are then
+  printed, for the stated pressure. A plain model checks the whole command, on captures with damaged
+  counts, escapes and end bytes.
+- Reading from standard input, whole or in pieces. It uses the same loop as a file.
+- That a read that fails partway gives no results.
+- The value that each half float decodes to, including which are NaN or infinite. Also which way it
+  rounds within a millionth of a step of a tie, and just where clamping and refusing start. All
+  65,536 are tried.
 - The physics: vapor pressures, when vapor condenses, and humidity ratios. They're checked against
   steam tables and the plain model, and dew points against the solved equation too.
 - The wording and layout of results and problems, and the exit codes.

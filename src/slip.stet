@@ -197,7 +197,7 @@ pub spec fn escaped_form(bytes: [u8]) -> [u8] {
   sent + escaped_form(bytes[1..])
 }
 
-// A frame that's sent properly arrives whole, however damaged the frames before it are.
+// A frame that's sent properly after an end byte arrives whole, whatever came before that byte.
 pub proof fn sent_frame_arrives(before: [u8], bytes: [u8], max_size: u32) {
   require before.size == 0 or before[before.size - 1] == 0xc0
   require 0 < bytes.size <= max_size
