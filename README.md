@@ -20,12 +20,13 @@ The pressure is in hectopascals, and is the pressure where the sensors are, not 
 
 The results go to standard output, and the list of problems to standard error. The exit code is 0 if
 everything was used, 1 if something was listed, 2 if the options are wrong or the capture can't be
-read, and 3 if output was lost.
+read, and 3 if output was lost. It's 141 if the reader of the results goes away, as after `| head`.
 
 Each humidity is rounded to 0.1% and then clamped to 0–100, and each temperature is rounded to
 0.01 °C. A row has the means of those. Its dew point and its humidity ratio (grams of water for each
 kilogram of dry air) come from the zone's mean vapor pressure, by Arden Buck's equation over liquid
-water. NOTES.md has the finer rules.
+water. If that dew point is above the mean temperature, the row shows the mean temperature in its
+place, and the ratio is left as it is. NOTES.md has the finer rules.
 
 A day of 250 zones at one pair a second is 21.6 million pairs. That takes about 0.3 s in frames of
 60 pairs, and 0.9 s in frames of one. The capture is read a piece at a time, so it can be any size.
@@ -42,6 +43,10 @@ Every number is little-endian.
 Frames are sent as in SLIP (RFC 1055). Each ends with the byte `C0`. Inside a frame, `C0` is written
 as `DB DC`, and `DB` as `DB DD`. A frame's length is its number of bytes once those escapes are
 undone, without the end byte, and has to be 4 + 4 × its count.
+
+A sensor should also send `C0` before each frame. Otherwise a frame that's cut short runs into the
+next one, and the two are taken for one frame of the first zone. That's usually rejected, but it's
+used if their lengths happen to add up to what its count needs.
 
 ## What's proved
 **From a capture to its frames**
