@@ -1,29 +1,7 @@
 # Notes
 
 ## Open questions about the spec
-- **What is a zone's dew point over a whole day?** Here it's the dew point of the zone's mean vapor
-  pressure, and "the temperature it came from" is the zone's mean temperature. In a humid zone whose
-  temperature swings, the first can come out above the second. The mean temperature is then reported
-  as the dew point, with no mark, and no longer agrees with the humidity ratio. Readings of 85% at
-  5 °C and at 35 °C give a dew point of 20.00 °C, beside a ratio that stands for 22.7 °C. The
-  alternatives are to mark such a row, or to report the mean of the pairs' own dew points.
-- **Should a humidity far outside 0–100 be used?** The spec says to clamp, so even 6000% is used, as
-  100%, and -999% as 0%. The report counts each zone's clamped readings, so that such a sensor still
-  shows, but they aren't listed and the exit code stays 0. The alternative is to list them and leave
-  them out, beyond some margin.
-- **Which finite temperatures can't be used?** The spec gives no range, but a vapor pressure formula
-  has one. A temperature that rounds to below -80 °C or above 100 °C is listed and left out.
-- **Should frames have a checksum?** The spec names none, so they don't. Damage is noticed only if
-  it breaks an escape or makes the count and the length disagree, so a flipped bit in a zone or a
-  reading can go unnoticed. So can a gap that joins the start of one frame to the end of another,
-  which gives one zone the other's readings.
-- **Should frames have to begin with an end byte too?** It's allowed, and README.md advises it.
-  Without one, a frame that's cut short takes the next with it, whose zone is then never listed.
-- **Should an unlikely air pressure be refused?** The spec gives no range, so any finite number above
-  0 is used. A pressure in pascals (101325) or inches of mercury (29.92) gives ratios that are 100
-  times too low or over 30 times too high, with no warning.
-- **Is a NaN inside a rejected frame listed?** "Always listed" meets "never partly read" there. The
-  frame is listed once, and its readings aren't looked at.
+None.
 
 ## Rules that must always hold
 1. A NaN or infinite reading is never used in any result.
@@ -32,18 +10,30 @@
 4. A reported dew point is never above the temperature it came from.
 5. A frame whose count disagrees with its length is rejected whole, and never partly read.
 6. Every usable pair of readings in a sound frame counts once, and only for its own zone.
+7. A humidity that rounds to outside -10 to 120 is never used in any result, and in an accepted frame
+   it's always listed.
+8. A row says `yes` under "dew point capped" exactly when the cap lowered its dew point.
+9. No result is ever given for a pressure outside 300 to 1200 hPa.
 
 ## Other rules
-- If either reading of a pair is bad, the whole pair is left out. Each bad reading gets a line.
+- A reading is bad if it's NaN or infinite, a humidity that rounds to outside -10 to 120%, or a
+  temperature that rounds to outside -80 to 100 °C. Its line gives it as it was sent, not rounded.
+- If either reading of a pair is bad, the whole pair is left out. Each bad reading gets a line. The
+  pair counts as unused, and never as clamped.
 - Frames are numbered from 1 in the order of the capture, rejected ones included, and so are the
   pairs of a frame. An end byte with nothing before it isn't a frame.
 - A frame is also rejected if it has a broken escape, or if the capture stops before its end byte.
-- A rejected frame is listed under the zone in its first two bytes, which may be damaged too.
+- A rejected frame is listed under the zone in its first two bytes, which may be damaged too. It's
+  listed once, and its readings get no lines, even if they're NaN.
 - A zone has a row if any frame of its was accepted, and rows are in order of zone.
 - Every used pair has the same weight in its zone's means, and halves round away from zero.
+- The temperature that a dew point came from is the row's mean temperature. A row is capped if the
+  dew point of its mean vapor, rounded to 0.01 °C, is above that, and not if it's equal. A capped row
+  isn't listed, and doesn't change the exit code.
 - A result that doesn't exist is `-` in the table and empty in CSV. That's every result of a zone
-  with no used pair, the dew point of one whose humidities are all 0, and the humidity ratio of one
-  whose mean vapor pressure reaches the stated air pressure.
+  with no used pair, the dew point and its mark for one whose humidities are all 0, and the humidity
+  ratio of one whose mean vapor pressure reaches the stated air pressure.
+- A pressure outside 300 to 1200 hPa is a wrong option, and the capture isn't read.
 - A file that's still growing is read as far as it went when it was opened. If it shrinks, or a read
   fails, there are no results, though some problems may have been listed.
 - If the list of problems can't be written, there are no results either.
