@@ -22,8 +22,11 @@ The results go to standard output, and the list of problems to standard error. T
 everything was used, 1 if something was listed, 2 if the options are wrong or the capture can't be
 read, and 3 if output was lost. It's 141 if the reader of the results goes away, as after `| head`.
 
-Each humidity is rounded to 0.1% and then clamped to 0–100, and each temperature is rounded to
-0.01 °C. A row has the means of those. Its dew point and its humidity ratio (grams of water for each
+Each humidity is rounded to 0.1%, and each temperature to 0.01 °C. A humidity from -10 to 120 is
+then clamped to 0–100, since sound sensors overshoot. One outside that is listed and its pair is left
+out, as is a temperature outside -80 to 100 °C.
+
+A row has the means of the pairs that were used. Its dew point and its humidity ratio (grams of water for each
 kilogram of dry air) come from the zone's mean vapor pressure, by Arden Buck's equation over liquid
 water. If that dew point is above the mean temperature, the row shows the mean temperature in its
 place, and the ratio is left as it is. NOTES.md has the finer rules.

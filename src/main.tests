@@ -1,4 +1,5 @@
 // These tests run the real main on a simulated machine.
+import codec
 import sim
 import server/scenarios { CommandResult, run_command, start_command, write_file }
 import ./captures { capture_of, frame_of }
@@ -50,6 +51,55 @@ test "problems are listed in order, and the rest is still reported" with scenari
         frame 4, zone 4: rejected, as the capture ends inside it
 
         """,
+    }
+  })
+}
+
+// Runs the tool on a capture that's given in hex.
+fn csv_for(hex: Str) -> CommandResult {
+  capture = codec.from_hex(hex.replace(" ", "")) else panic("it should be hex")
+  run_command("- --pressure 1013.25 --csv", input: capture)
+}
+
+test "a sensor's error codes are listed and left out" with scenarios {
+  with_tool(() => {
+    // The pairs are (50, 20), (-999, 20) and (6552, NaN).
+    expect csv_for("01 00 03 00 40 52 00 4d ce e3 00 4d 66 6e 00 7e c0") == CommandResult {
+      exit_code: 1,
+      stdout: csv_header + "1,1,2,0,50.0,20.00,9.27,7.260,1013.25\n",
+      stderr: """
+        frame 1, zone 1: pair 2's humidity is -999%, outside -10 to 120
+        frame 1, zone 1: pair 3's humidity is 6552%, outside -10 to 120
+        frame 1, zone 1: pair 3's temperature is NaN
+
+        """,
+    }
+  })
+}
+
+test "a humidity is clamped as far as -10 and 120, after rounding" with scenarios {
+  with_tool(() => {
+    // The humidities are 120, 120.0625, -10.046875 and -10.0625.
+    result = csv_for("02 00 04 00 80 57 00 4d 81 57 00 4d 06 c9 00 4d 08 c9 00 4d c0")
+    expect result == CommandResult {
+      exit_code: 1,
+      stdout: csv_header + "2,2,2,2,50.0,20.00,9.27,7.260,1013.25\n",
+      stderr: """
+        frame 1, zone 2: pair 2's humidity is 120.0625%, outside -10 to 120
+        frame 1, zone 2: pair 4's humidity is -10.0625%, outside -10 to 120
+
+        """,
+    }
+  })
+}
+
+test "a zone with only an absurd humidity has no results" with scenarios {
+  with_tool(() => {
+    // Zone 1 has (-5, 20), and zone 2 has (200, 20).
+    expect csv_for("01 00 01 00 00 c5 00 4d c0 02 00 01 00 40 5a 00 4d c0") == CommandResult {
+      exit_code: 1,
+      stdout: csv_header + "1,1,0,1,0.0,20.00,,0.000,1013.25\n2,0,1,0,,,,,1013.25\n",
+      stderr: "frame 2, zone 2: pair 1's humidity is 200%, outside -10 to 120\n",
     }
   })
 }

@@ -4,9 +4,19 @@ import server/scenarios { CommandResult, run_command, start_command, write_file 
 import ./captures { capture_of }
 import ./main
 
-// Most bit patterns are absurd as readings, so the first case keeps to the range of real ones.
-type Reading = ordinary(Sixteenths) | any_bits(u16) | nan | infinite | escaped
+// Most bit patterns are absurd as readings, so the first case keeps to the range of real ones,
+// and the next two are a few half floats either side of a humidity's limits.
+type Reading =
+  | ordinary(Sixteenths)
+  | near_driest(Steps)
+  | near_dampest(Steps)
+  | any_bits(u16)
+  | nan
+  | infinite
+  | escaped
+
 type Sixteenths = Int where -100 <= it <= 1700
+type Steps = Int where -8 <= it <= 8
 type Zone = u16 where it <= 2
 type Damage = intact | also_intact | lost_byte(u8) | extra_byte | extra_pair
 data Sent { zone: Zone, pairs: List<(Reading, Reading)>, damage: Damage }
@@ -14,6 +24,8 @@ data Sent { zone: Zone, pairs: List<(Reading, Reading)>, damage: Damage }
 fn half_of(reading: Reading) -> F16 {
   match reading {
     :ordinary(sixteenths) => F16.from_f64(F64(sixteenths) / 16.0)
+    :near_driest(steps) => F16.from_f64(-10.0 + F64(steps) / 128.0)
+    :near_dampest(steps) => F16.from_f64(120.0 + F64(steps) / 16.0)
     :any_bits(bits) => F16.from_bits(bits)
     :nan => F16.from_bits(0xfc01)
     :infinite => F16.from_bits(0x7c00)
@@ -99,9 +111,12 @@ fn Model.accept(edit self, zone: u16, pairs: [(F16, F16)]) {
     place = "frame {@frame_count}, zone {zone}: pair {pair + 1}'s"
     h = (F64(first.to_f32()) * 10.0).round() / 10.0
     t = (F64(second.to_f32()) * 100.0).round() / 100.0
-    if not h.is_finite() { @listed.push("{place} humidity is {words_for(first)}") }
-    if not (-80.0 <= t <= 100.0) { @listed.push("{place} temperature is {words_for(second)}") }
-    if h.is_finite() and -80.0 <= t <= 100.0 {
+    if not (-10.0 <= h <= 120.0) { @listed.push("{place} humidity is {words_for(first, "%")}") }
+    if not (-80.0 <= t <= 100.0) {
+      @listed.push("{place} temperature is {words_for(second, " °C")}")
+    }
+
+    if -10.0 <= h <= 120.0 and -80.0 <= t <= 100.0 {
       sums.used.push((h.clamp(0.0, 100.0), t))
       sums.clamped += Int(h < 0.0 or h > 100.0)
     } else {
@@ -110,12 +125,12 @@ fn Model.accept(edit self, zone: u16, pairs: [(F16, F16)]) {
   }
 }
 
-fn words_for(reading: F16) -> Text {
+fn words_for(reading: F16, unit: Str) -> Text {
   match reading.bits() {
     0x7c00 => "+infinity"
     0xfc00 => "-infinity"
     0x7c01..=0x7fff | 0xfc01..=0xffff => "NaN"
-    else => "{reading.to_f32()} °C"
+    else => "{reading.to_f32()}{unit}"
   }
 }
 

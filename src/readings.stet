@@ -10,21 +10,27 @@ pub type Celsius = Decimal(2)
 pub const coldest: Celsius = -80
 pub const hottest: Celsius = 100
 
+// A sound sensor can overshoot 0–100 this far. Anything beyond is an error code or a fault.
+pub const driest: Percent = -10
+pub const dampest: Percent = 120
+
 pub type Humidity = Percent where 0 <= it <= 100
 pub type Temperature = Celsius where coldest <= it <= hottest
 
-// Rounds a relative humidity, and then clamps it.
+// Rounds a relative humidity. It's then refused if it's far outside 0–100, and otherwise clamped.
 pub fn humidity(reading: F32) -> Humidity? {
-  claim (result is not none) == reading.is_finite()
+  claim if not reading.is_finite() { result is none }
+  claim if -10.0499999 <= F64(reading) <= 120.0499999 { result is not none }
+  claim if not (-10.0500001 < F64(reading) < 120.0500001) { result is none }
   claim if result is some(rounded) {
     is_nearest(F64(rounded.units), (F64(reading) * 10.0).clamp(0.0, 1000.0))
   }
 
-  if not reading.is_finite() { return none }
-  Percent.units(tenths(reading).to_int_clamped(0, 1000))
+  rounded = try tenths(reading).to_int(driest.units, dampest.units)
+  Percent.units(rounded.clamp(0, 1000))
 }
 
-// Whether `humidity` has to clamp this reading.
+// Whether `humidity` has to clamp this reading, if it accepts it.
 pub fn is_clamped(reading: F32) -> Bool {
   claim if -0.0499999 <= F64(reading) <= 100.0499999 { not result }
   claim if reading.is_finite() and not (-0.0500001 < F64(reading) < 100.0500001) { result }

@@ -2,11 +2,16 @@ import half { F16 }
 
 test humidity {
   45.25           => 45.3
-  -45.25          => 0.0
+  -4.25           => 0.0
+  -10.046875      => 0.0
+  -10.0546875     => none
+  -45.25          => none
   99.9375         => 99.9
   99.96           => 100.0
   100.0625        => 100.0
-  65504.0         => 100.0
+  120.0           => 100.0
+  120.0625        => none
+  65504.0         => none
   F32.nan()       => none
   F32.infinity()  => none
   -F32.infinity() => none
@@ -43,7 +48,7 @@ test "every half float is refused, or is rounded to the nearest value allowed" {
     if humidity(reading) is some(rounded) {
       expect (F64(rounded.units) - 10.0 * exact.clamp(0.0, 100.0)).abs() <= 0.5
     } else {
-      expect bits & 0x7c00 == 0x7c00
+      expect bits & 0x7c00 == 0x7c00 or exact < -10.05 or exact > 120.05
     }
 
     if temperature(reading) is some(rounded) {
@@ -62,12 +67,17 @@ fn rounded_exactly(bits: Int, scale: Int) -> Int {
   if bits >= 0x8000 { -magnitude } else { magnitude }
 }
 
-test "every finite half float rounds away from zero at a tie, and is clamped after that" {
+test "every finite half float rounds away from zero at a tie, and is then clamped or refused" {
   for bits in 0..0x1_0000 {
     if bits & 0x7c00 == 0x7c00 { continue }
     reading = F16.from_bits(u16(bits)).to_f32()
     in_tenths = rounded_exactly(bits, 10)
-    expect humidity(reading)?.units == in_tenths.clamp(0, 1000)
+    if -100 <= in_tenths <= 1200 {
+      expect humidity(reading)?.units == in_tenths.clamp(0, 1000)
+    } else {
+      expect humidity(reading) is none
+    }
+
     expect is_clamped(reading) == not (0 <= in_tenths <= 1000)
 
     in_hundredths = rounded_exactly(bits, 100)

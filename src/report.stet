@@ -3,7 +3,7 @@ import csv
 import unicode
 import ./air { AirPressure }
 import ./frames { Rejection }
-import ./readings { coldest, hottest }
+import ./readings { coldest, dampest, driest, hottest }
 import ./slip { Flaw }
 import ./survey { Problem }
 import ./totals { Climate, Totals }
@@ -69,6 +69,8 @@ fn cell(
   }
 }
 
+type Quantity = humidity | temperature
+
 // Adds one line for each problem.
 pub fn list_problems(problems: [Problem], edit lines: Text) {
   for problem in problems {
@@ -78,8 +80,8 @@ pub fn list_problems(problems: [Problem], edit lines: Text) {
       :flawed(flaw) => lines.add("rejected, as {flaw_text(flaw)}\n")
       :rejected(rejection) => lines.add("rejected, as {rejection_text(rejection)}\n")
       :bad_reading(index, value) => {
-        quantity = if index % 2 == 0 { "humidity" } else { "temperature" }
-        lines.add("pair {index / 2 + 1}'s {quantity} is {value_text(value)}\n")
+        quantity: Quantity = if index % 2 == 0 { :humidity } else { :temperature }
+        lines.add("pair {index / 2 + 1}'s {quantity.name} is {value_text(quantity, value)}\n")
       }
     }
   }
@@ -99,12 +101,14 @@ fn rejection_text(rejection: Rejection) -> Text {
   }
 }
 
-// The only finite reading that's ever refused is a temperature.
-fn value_text(value: F32) -> Text {
+fn value_text(quantity: Quantity, value: F32) -> Text {
   if value.is_nan() { return "NaN" }
   if not value.is_finite() {
     return if value > 0.0 { "+infinity" } else { "-infinity" }
   }
 
-  "{value} °C, outside {F64(coldest)} to {F64(hottest)}"
+  match quantity {
+    :humidity => "{value}%, outside {F64(driest)} to {F64(dampest)}"
+    :temperature => "{value} °C, outside {F64(coldest)} to {F64(hottest)}"
+  }
 }

@@ -35,7 +35,7 @@ pub fn Survey.add_frame(edit self, bytes: [u8], flaw: Flaw?, edit problems: List
   // The list grows by just this frame's faults, each under the frame's number and zone.
   claim identical(entries(problems), entries(old problems) + entries_for(@frame_count, bytes, flaw))
 
-  // So a frame that isn't sound is listed once, and no NaN or infinity in a sound one is missed.
+  // So a frame that isn't sound is listed once, and no bad reading in a sound one is missed.
   claim if not is_sound {
     problems.size == (old problems).size + 1 and problems[problems.size - 1].frame == @frame_count
   }
@@ -43,7 +43,7 @@ pub fn Survey.add_frame(edit self, bytes: [u8], flaw: Flaw?, edit problems: List
   claim is_kept(old problems, problems)
   claim if is_sound {
     every index, reading in frames.readings_in(bytes[4..]) {
-      if not reading.is_finite() or (index % 2 == 1 and temperature(reading) is none) {
+      if is_bad(index, reading) {
         is_listed(problems, @frame_count, frames.zone_in(bytes), index)
       }
     }
@@ -173,8 +173,15 @@ spec fn bad_readings(frame: Int, zone: Int, readings: [F32], count: Int) -> [Ent
   index = count - 1
   earlier = bad_readings(frame, zone, readings, index)
   reading = readings[index]
-  if reading.is_finite() and (index % 2 == 0 or temperature(reading) is not none) { return earlier }
+  if not is_bad(index, reading) { return earlier }
   earlier + [Entry { frame, zone, fault: :bad_reading(index, reading) }]
+}
+
+// Whether the reading at this index of a frame has to be listed.
+spec fn is_bad(index: Int, reading: F32) -> Bool {
+  not reading.is_finite()
+    or (index % 2 == 0 and humidity(reading) is none)
+    or (index % 2 == 1 and temperature(reading) is none)
 }
 
 spec fn is_listed(problems: [Problem], frame: Int, zone: Int, index: Int) -> Bool {

@@ -39,6 +39,11 @@ pub fn Totals.add(edit self, humidity_reading: F32, temperature_reading: F32) ->
     identical(self, Totals { ..old self, unused: old @unused + 1 })
   }
 
+  // Nor does a humidity that rounds to outside -10 to 120, such as a sensor's error code.
+  claim if not (-10.0500001 < F64(humidity_reading) < 120.0500001) {
+    identical(self, Totals { ..old self, unused: old @unused + 1 })
+  }
+
   (some(relative), some(degrees)) = (
     humidity(humidity_reading),
     temperature(temperature_reading),

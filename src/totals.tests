@@ -22,7 +22,7 @@ test "a saturated zone's dew point stops at its mean temperature" {
 }
 
 test "each humidity is clamped before it's added" {
-  pairs: List<(F32, F32)> = [(6000.0, 20.0), (-40.0, 20.0), (100.0, 20.0), (0.0, 20.0)]
+  pairs: List<(F32, F32)> = [(120.0, 20.0), (-10.0, 20.0), (100.0, 20.0), (0.0, 20.0)]
   expect totals_of(pairs).clamped == 2
   expect climate_of(pairs).humidity == 50.0
 }
@@ -38,9 +38,16 @@ test "a mean's half rounds away from zero" {
 }
 
 test "one bad reading leaves out its whole pair" {
-  bad: List<(F32, F32)> = [(F32.nan(), 5.0), (200.0, F32.infinity()), (10.0, 125.0)]
+  bad: List<(F32, F32)> = [
+    (F32.nan(), 5.0),
+    (200.0, F32.infinity()),
+    (10.0, 125.0),
+    (110.0, 125.0),
+    (6000.0, 20.0),
+    (-40.0, 20.0),
+  ]
   expect totals_of(bad).climate(1013.25) is none
-  expect totals_of(bad).unused == 3 and totals_of(bad).clamped == 0
+  expect totals_of(bad).unused == 6 and totals_of(bad).clamped == 0
   expect climate_of(bad + [(50.0, 20.0)]) == climate_of([(50.0, 20.0)])
 }
 

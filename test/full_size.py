@@ -53,6 +53,15 @@ assert problems == [
     for quantity in ("humidity", "temperature")
 ]
 
+# An archive's sensor sends an error code for six hours, which is listed and changes no result.
+rows, problems = run(frame(3, [(6552, 20)] * 60) * 360 + frame(3, [(50, 20)] * 60) * 1080, 1)
+assert rows == ["3,64800,21600,0,50.0,20.00,9.27,7.260,1013.25"]
+assert problems == [
+    f"frame {number}, zone 3: pair {pair}'s humidity is 6552%, outside -10 to 120"
+    for number in range(1, 361)
+    for pair in range(1, 61)
+]
+
 # A file that isn't a capture at all.
 rows, problems = run(bytes(20_000_000), 1)
 assert (rows, problems) == ([], ["frame 1, zone 0: rejected, as the capture ends inside it"])
