@@ -10,10 +10,10 @@ Build it with `stet build -o tmp/dewlog`. This makes a capture of two frames, an
     $ printf '\010\000\002\000\000\176\000\115\000\125\200\117\300' >> tmp/day.bin
     $ tmp/dewlog tmp/day.bin --pressure 1013.25
     frame 2, zone 8: pair 1's humidity is NaN
-    zone   used  unused  clamped  humidity   temp  dew point   ratio  pressure
-          pairs   pairs    pairs         %     °C         °C    g/kg       hPa
-       7      1       0        0      50.0  20.00       9.27   7.260   1013.25
-       8      1       1        0      80.0  30.00      26.17  21.569   1013.25
+    zone   used  unused  clamped  humidity   temp  dew point   ratio  pressure  dew point
+          pairs   pairs    pairs         %     °C         °C    g/kg       hPa     capped
+       7      1       0        0      50.0  20.00       9.27   7.260   1013.25         no
+       8      1       1        0      80.0  30.00      26.17  21.569   1013.25         no
 
 The pressure is in hectopascals, and is the pressure where the sensors are, not at sea level. Add
 `--csv` to get lines for a spreadsheet. Give `-` as the capture to read standard input.
@@ -26,10 +26,11 @@ Each humidity is rounded to 0.1%, and each temperature to 0.01 °C. A humidity f
 then clamped to 0–100, since sound sensors overshoot. One outside that is listed and its pair is left
 out, as is a temperature outside -80 to 100 °C.
 
-A row has the means of the pairs that were used. Its dew point and its humidity ratio (grams of water for each
-kilogram of dry air) come from the zone's mean vapor pressure, by Arden Buck's equation over liquid
-water. If that dew point is above the mean temperature, the row shows the mean temperature in its
-place, and the ratio is left as it is. NOTES.md has the finer rules.
+A row has the means of the pairs that were used. Its dew point and its humidity ratio (grams of water
+for each kilogram of dry air) come from the zone's mean vapor pressure, by Arden Buck's equation over
+liquid water. If that dew point, rounded to 0.01 °C, is above the mean temperature, the row shows the
+mean temperature in its place, and says `yes` in its last column (`dew_point_capped` in CSV). The
+ratio is left as it is. NOTES.md has the finer rules.
 
 A day of 250 zones at one pair a second is 21.6 million pairs. That takes about 0.3 s in frames of
 60 pairs, and 0.9 s in frames of one. The capture is read a piece at a time, so it can be any size.

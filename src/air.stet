@@ -44,17 +44,24 @@ fn condenses_at(vapor: F64, hundredths: Int) -> Bool {
   buck((F64(hundredths) - 0.5) / 100.0) <= vapor
 }
 
+// It's capped if the vapor's own dew point is above the air's temperature, which is given instead.
+pub data DewPoint { celsius: Celsius, is_capped: Bool }
+
 // Returns none for perfectly dry air, which has no dew point. `vapor` is a result of
 // `vapor_pressure`, or a mean of them.
-pub fn dew_point(vapor: F64, temperature: Temperature) -> Celsius? {
+pub fn dew_point(vapor: F64, temperature: Temperature) -> DewPoint? {
   proved require vapor >= 0.0
   claim terminates
   claim (result is none) == (vapor == 0.0)
-  claim if result is some(dew) { dew <= temperature }
+  claim if result is some(dew) { dew.celsius <= temperature }
   claim if result is some(dew) {
-    condenses_at(vapor, dew.units)
-      and (dew == temperature or not condenses_at(vapor, dew.units + 1))
+    condenses_at(vapor, dew.celsius.units)
+      and (dew.celsius == temperature or not condenses_at(vapor, dew.celsius.units + 1))
   }
+
+  // It's marked exactly when it's lower than the vapor's own, and only the cap ever makes it so.
+  claim if result is some(dew) { dew.is_capped == condenses_at(vapor, dew.celsius.units + 1) }
+  claim if result is some(dew) and dew.is_capped { dew.celsius == temperature }
 
   if vapor == 0.0 { return none }
 
@@ -73,7 +80,8 @@ pub fn dew_point(vapor: F64, temperature: Temperature) -> Celsius? {
     if condenses_at(vapor, middle) { low = middle } else { high = middle - 1 }
   }
 
-  Celsius.units(low)
+  is_capped = low == temperature.units and condenses_at(vapor, temperature.units + 1)
+  DewPoint { celsius: Celsius.units(low), is_capped }
 }
 
 // Returns the grams of water in the air for each kilogram of dry air, or none if the vapor alone

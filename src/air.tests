@@ -3,7 +3,7 @@ fn is_within(value: F64, expected: F64, fraction: F64) -> Bool {
 }
 
 fn dew_point_of(humidity: Humidity, temperature: Temperature) -> Celsius? {
-  dew_point(vapor_pressure(humidity, temperature), temperature)
+  dew_point(vapor_pressure(humidity, temperature), temperature)?.celsius
 }
 
 test "saturation pressures agree with the steam tables" {
@@ -26,7 +26,18 @@ test "saturated air is at its dew point, at every temperature" {
     temperature = Celsius.units(hundredths)
 
     // The limit is the highest there is, so that it can't hide a root that's too high.
-    expect dew_point(vapor_pressure(100, temperature), 100) == temperature
+    expect dew_point(vapor_pressure(100, temperature), 100)?.celsius == temperature
+  }
+}
+
+test "saturated air is never marked as capped, and is once it's 0.01 °C colder" {
+  for hundredths in -8000..=10_000 {
+    temperature = Celsius.units(hundredths)
+    vapor = vapor_pressure(100, temperature)
+    expect dew_point(vapor, temperature) == DewPoint { celsius: temperature, is_capped: false }
+
+    colder = Temperature.of(temperature - 0.01) else continue
+    expect dew_point(vapor, colder) == DewPoint { celsius: colder, is_capped: true }
   }
 }
 
@@ -52,17 +63,17 @@ test "the search finds the root of Buck's equation, however thinly the vapor is 
   dry_pairs: u32,
 ) {
   vapor = vapor_pressure(humidity, temperature) / (1.0 + F64(dry_pairs))
-  dew = dew_point(vapor, 100) else return
+  dew = dew_point(vapor, 100)?.celsius else return
   expect (F64(dew) - solved_dew_point(vapor)).abs() <= 0.005_000_001
 }
 
 test "the driest mean that a capture could have still has a dew point" {
-  dew = dew_point(vapor_pressure(0.1, -80) / 1e18, -80) else panic("there's some vapor")
+  dew = dew_point(vapor_pressure(0.1, -80) / 1e18, -80)?.celsius else panic("there's some vapor")
   expect -273.15 < dew < -80
 }
 
 test "more vapor than the air could hold gives the air's temperature" {
-  expect dew_point(vapor_pressure(100, 25), 20) == 20.0
+  expect dew_point(vapor_pressure(100, 25), 20) == DewPoint { celsius: 20, is_capped: true }
 }
 
 test "humidity ratios agree with a psychrometric chart" {

@@ -5,7 +5,7 @@ import server/scenarios { CommandResult, run_command, start_command, write_file 
 import ./captures { capture_of, frame_of }
 
 const csv_header = "zone,used_pairs,unused_pairs,clamped_pairs,humidity_percent,temperature_c,"
-  + "dew_point_c,humidity_ratio_g_per_kg,pressure_hpa\n"
+  + "dew_point_c,humidity_ratio_g_per_kg,pressure_hpa,dew_point_capped\n"
 
 // Runs a test's commands on a machine that has one clean capture, named day.
 fn with_tool(scene: fn()) {
@@ -17,9 +17,9 @@ fn with_tool(scene: fn()) {
 
 test "a clean capture gives a table, and lists nothing" with scenarios {
   table_text = """
-    zone   used  unused  clamped  humidity   temp  dew point  ratio  pressure
-          pairs   pairs    pairs         %     °C         °C   g/kg       hPa
-       4      1       0        0      50.0  20.00       9.27  7.260   1013.25
+    zone   used  unused  clamped  humidity   temp  dew point  ratio  pressure  dew point
+          pairs   pairs    pairs         %     °C         °C   g/kg       hPa     capped
+       4      1       0        0      50.0  20.00       9.27  7.260   1013.25         no
 
     """
   with_tool(() => expect run_command("day -p 1013.25") == CommandResult { stdout: table_text })
@@ -28,7 +28,7 @@ test "a clean capture gives a table, and lists nothing" with scenarios {
 test "the table's ratio is for the pressure that was stated" with scenarios {
   with_tool(() => {
     row = run_command("day -p 800").stdout.lines()[2]
-    expect row.words().list().join(" ") == "4 1 0 0 50.0 20.00 9.27 9.224 800"
+    expect row.words().list().join(" ") == "4 1 0 0 50.0 20.00 9.27 9.224 800 no"
   })
 }
 
@@ -43,7 +43,7 @@ test "problems are listed in order, and the rest is still reported" with scenari
     expect run_command("- --pressure 800 --csv", input: capture) == CommandResult {
       exit_code: 1,
       stdout: csv_header
-        + "4,1,1,0,50.0,20.00,9.27,9.224,800\n56256,1,1,1,100.0,-2.00,-2.00,4.132,800\n",
+        + "4,1,1,0,50.0,20.00,9.27,9.224,800,no\n56256,1,1,1,100.0,-2.00,-2.00,4.132,800,no\n",
       stderr: """
         frame 1, zone 56256: pair 1's humidity is NaN
         frame 2, zone 4: rejected, as a count of 2 needs 12 bytes but it has 8
@@ -66,7 +66,7 @@ test "a sensor's error codes are listed and left out" with scenarios {
     // The pairs are (50, 20), (-999, 20) and (6552, NaN).
     expect csv_for("01 00 03 00 40 52 00 4d ce e3 00 4d 66 6e 00 7e c0") == CommandResult {
       exit_code: 1,
-      stdout: csv_header + "1,1,2,0,50.0,20.00,9.27,7.260,1013.25\n",
+      stdout: csv_header + "1,1,2,0,50.0,20.00,9.27,7.260,1013.25,no\n",
       stderr: """
         frame 1, zone 1: pair 2's humidity is -999%, outside -10 to 120
         frame 1, zone 1: pair 3's humidity is 6552%, outside -10 to 120
@@ -83,7 +83,7 @@ test "a humidity is clamped as far as -10 and 120, after rounding" with scenario
     result = csv_for("02 00 04 00 80 57 00 4d 81 57 00 4d 06 c9 00 4d 08 c9 00 4d c0")
     expect result == CommandResult {
       exit_code: 1,
-      stdout: csv_header + "2,2,2,2,50.0,20.00,9.27,7.260,1013.25\n",
+      stdout: csv_header + "2,2,2,2,50.0,20.00,9.27,7.260,1013.25,no\n",
       stderr: """
         frame 1, zone 2: pair 2's humidity is 120.0625%, outside -10 to 120
         frame 1, zone 2: pair 4's humidity is -10.0625%, outside -10 to 120
@@ -98,10 +98,23 @@ test "a zone with only an absurd humidity has no results" with scenarios {
     // Zone 1 has (-5, 20), and zone 2 has (200, 20).
     expect csv_for("01 00 01 00 00 c5 00 4d c0 02 00 01 00 40 5a 00 4d c0") == CommandResult {
       exit_code: 1,
-      stdout: csv_header + "1,1,0,1,0.0,20.00,,0.000,1013.25\n2,0,1,0,,,,,1013.25\n",
+      stdout: csv_header + "1,1,0,1,0.0,20.00,,0.000,1013.25,\n2,0,1,0,,,,,1013.25,\n",
       stderr: "frame 2, zone 2: pair 1's humidity is 200%, outside -10 to 120\n",
     }
   })
+}
+
+test "a capped dew point is marked, but isn't a problem" with scenarios {
+  hex = "01 00 02 00 50 55 00 45 50 55 60 50 c0"  // (85, 5) and (85, 35)
+    + "02 00 01 00 40 56 00 4d c0"              // (100, 20)
+    + "03 00 02 00 40 56 00 4d 40 56 40 4d c0"  // (100, 20) and (100, 21)
+  rows = """
+    1,2,0,0,85.0,20.00,20.00,17.430,1013.25,yes
+    2,1,0,0,100.0,20.00,20.00,14.692,1013.25,no
+    3,2,0,0,100.0,20.50,20.50,15.171,1013.25,yes
+
+    """
+  with_tool(() => expect csv_for(hex) == CommandResult { stdout: csv_header + rows })
 }
 
 test "an empty capture has no zones" with scenarios {
@@ -157,7 +170,7 @@ test "a file that's emptied while it's read never gives results for a part of it
     expect [
       CommandResult { stdout: csv_header },
       CommandResult { exit_code: 2, stderr: "dewlog: \"day\": it's busy\n" },
-      CommandResult { stdout: csv_header + "4,2000,0,0,50.0,20.00,9.27,9.224,800\n" },
+      CommandResult { stdout: csv_header + "4,2000,0,0,50.0,20.00,9.27,9.224,800,no\n" },
     ].has(result)
   })
 }

@@ -71,7 +71,7 @@ fn shows(cell: Str, exact: F64, step: F64) -> Bool {
 // Checks a row's results against the humidities and temperatures that should have been used.
 fn check_results(cells: [Str], used: [(F64, F64)]) {
   if used.is_empty() {
-    expect cells == ["", "", "", ""]
+    expect cells == ["", "", "", "", "900", ""]
     return
   }
 
@@ -91,6 +91,11 @@ fn check_results(cells: [Str], used: [(F64, F64)]) {
   } else {
     shows(cells[3], 621.945 * vapor / (900.0 - vapor), 0.001)
   }
+
+  // The row's own temperature is the one to compare with, and it was checked above.
+  shown_temperature = cells[1].to_float() else panic("it's a number")
+  is_capped = (dew_point(vapor) * 100.0).round() > (shown_temperature * 100.0).round()
+  expect cells[4..] == ["900", if vapor == 0.0 { "" } else if is_capped { "yes" } else { "no" }]
 }
 
 // What the command should make of the frames so far. `listed` has the start of each problem's line.
@@ -190,7 +195,7 @@ fn Model.check(self, result: CommandResult) {
   for index, zone in @zones.keys().sorted() {
     sums = @zones[zone]
     expect rows[1 + index].starts_with("{zone},{sums.used.size},{sums.unused},{sums.clamped},")
-    check_results(rows[1 + index].split(',').list()[4..8], sums.used)
+    check_results(rows[1 + index].split(',').list()[4..], sums.used)
   }
 }
 

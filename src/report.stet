@@ -20,6 +20,7 @@ table Column     | heading: Str | unit: Str | csv_name: Str {
   dew_point      | "dew point"  | "°C"      | "dew_point_c"
   humidity_ratio | "ratio"      | "g/kg"    | "humidity_ratio_g_per_kg"
   pressure       | "pressure"   | "hPa"     | "pressure_hpa"
+  capped         | "dew point"  | "capped"  | "dew_point_capped"
 }
 
 pub fn as_table(zones: Map<u16, Totals>, pressure: AirPressure) -> Text {
@@ -63,9 +64,10 @@ fn cell(
     :clamped => "{sums.clamped}"
     :humidity => "{try climate?.humidity}"
     :temperature => "{try climate?.temperature}"
-    :dew_point => "{try climate?.dew_point}"
+    :dew_point => "{try climate?.dew_point?.celsius}"
     :humidity_ratio => (try climate?.humidity_ratio).to_fixed(3)
     :pressure => "{pressure}"
+    :capped => if try climate?.dew_point?.is_capped { "yes" } else { "no" }
   }
 }
 

@@ -1,5 +1,5 @@
 // Adds up one zone's readings, and works out its results.
-import ./air { AirPressure }
+import ./air { AirPressure, DewPoint }
 import ./readings { Celsius, Humidity, Percent, Temperature, humidity, is_clamped, temperature }
 
 // The counts are of pairs, and the sums are over the pairs that were used.
@@ -19,7 +19,7 @@ pub type Totals {
 pub data Climate {
   humidity: Percent,
   temperature: Celsius,
-  dew_point: Celsius?,
+  dew_point: DewPoint?,
   humidity_ratio: F64?,
 }
 
@@ -66,7 +66,10 @@ pub fn Totals.climate(self, pressure: AirPressure) -> Climate? {
   claim (result is none) == (@used == 0)
   claim if result is some(climate) { (climate.dew_point is none) == (@humidity_tenths == 0) }
   claim if result is some(climate) { 0 <= climate.humidity <= 100 }
-  claim if result is some(climate) and climate.dew_point is some(dew) { dew <= climate.temperature }
+  claim if result is some(climate) and climate.dew_point is some(dew) {
+    dew.celsius <= climate.temperature
+  }
+
   claim if result is some(climate) {
     vapor = @vapor / F64(@used)
     is_rounded_mean(climate.humidity.units, @humidity_tenths, @used)

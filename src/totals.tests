@@ -13,12 +13,21 @@ test "a warm day and a cool night" {
   expect climate.humidity == 67.5 and climate.temperature == 22.5
 
   // Their own dew points are 14.94 and 14.21. The mean humidity and temperature would give 16.19.
-  expect climate.dew_point == 14.57
+  expect climate.dew_point == DewPoint { celsius: 14.57, is_capped: false }
   expect climate.humidity_ratio.map(ratio => ratio.to_fixed(2)) == "10.35"
 }
 
 test "a saturated zone's dew point stops at its mean temperature" {
-  expect climate_of([(100.0, 10.0), (100.0, 30.0)]).dew_point == 20.0
+  expect climate_of([(100.0, 10.0), (100.0, 30.0)]).dew_point
+    == DewPoint { celsius: 20, is_capped: true }
+}
+
+test "the mark compares the dew point with the mean temperature after both are rounded" {
+  // Each dew point is a little above its mean, which is halfway between two hundredths.
+  expect climate_of([(100.0, 20.0), (100.0, 20.01)]).dew_point
+    == DewPoint { celsius: 20.01, is_capped: false }
+  expect climate_of([(100.0, -20.0), (100.0, -20.01)]).dew_point
+    == DewPoint { celsius: -20.01, is_capped: true }
 }
 
 test "each humidity is clamped before it's added" {
@@ -53,6 +62,6 @@ test "one bad reading leaves out its whole pair" {
 
 test "any readings give results that make sense" (pairs: List<(F32, F32)>, pressure: AirPressure) {
   climate = totals_of(pairs).climate(pressure) else return
-  if climate.dew_point is some(dew) { expect -273.15 < dew <= climate.temperature }
+  if climate.dew_point is some(dew) { expect -273.15 < dew.celsius <= climate.temperature }
   if climate.humidity_ratio is some(ratio) { expect ratio.is_finite() and ratio >= 0.0 }
 }

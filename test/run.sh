@@ -23,10 +23,10 @@ printf '\007\000\001\000\100\122\000\115\300' > clean
 printf '\007\000\001\000\000\176\000\115\300' | cat clean - > faulty
 
 expect_exit 0 "$PROGRAM" clean --pressure 1013.25 --csv
-expect_text out '7,1,0,0,50.0,20.00,9.27,7.260,1013.25'
+expect_text out '7,1,0,0,50.0,20.00,9.27,7.260,1013.25,no'
 
 expect_exit 1 "$PROGRAM" - --pressure 1013.25 --csv < faulty
-expect_text out '7,1,1,0,50.0,20.00,9.27,7.260,1013.25'
+expect_text out '7,1,1,0,50.0,20.00,9.27,7.260,1013.25,no'
 expect_text err "frame 2, zone 7: pair 1's humidity is NaN"
 
 expect_exit 2 "$PROGRAM" missing --pressure 1000
