@@ -33,7 +33,8 @@ None.
 - A result that doesn't exist is `-` in the table and empty in CSV. That's every result of a zone
   with no used pair, the dew point and its mark for one whose humidities are all 0, and the humidity
   ratio of one whose mean vapor pressure reaches the stated air pressure.
-- A pressure outside 300 to 1200 hPa is a wrong option, and the capture isn't read.
+- A pressure outside 300 to 1200 hPa is a wrong option, and the capture isn't read. One that
+  isn't a number gets the same message.
 - A file that's still growing is read as far as it went when it was opened. If it shrinks, or a read
   fails, there are no results, though some problems may have been listed.
 - If the list of problems can't be written, there are no results either.

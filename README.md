@@ -15,8 +15,11 @@ Build it with `stet build -o tmp/dewlog`. This makes a capture of two frames, an
        7      1       0        0      50.0  20.00       9.27   7.260   1013.25         no
        8      1       1        0      80.0  30.00      26.17  21.569   1013.25         no
 
-The pressure is in hectopascals, and is the pressure where the sensors are, not at sea level. Add
-`--csv` to get lines for a spreadsheet. Give `-` as the capture to read standard input.
+The pressure is the one where the sensors are, not at sea level, and has to be from 300 to 1200 hPa.
+That catches one in pascals or inches of mercury. But a pressure in millimeters of mercury, such as
+760, can't be told from a real one, and gives ratios that are about a third too high.
+
+Add `--csv` to get lines for a spreadsheet. Give `-` as the capture to read standard input.
 
 The results go to standard output, and the list of problems to standard error. The exit code is 0 if
 everything was used, 1 if something was listed, 2 if the options are wrong or the capture can't be
@@ -99,4 +102,4 @@ used if their lengths happen to add up to what its count needs.
 
 ## What's checked as it runs
 - That the counts and sums don't overflow, which would take over 900 trillion pairs or frames.
-- That the air pressure is a finite number above 0.
+- That the air pressure is from 300 to 1200 hPa.

@@ -3,7 +3,8 @@ import ./readings { Celsius, Humidity, Temperature, coldest, hottest }
 
 must not panic
 
-pub type AirPressure = F64 where it > 0.0 and it.is_finite(), "has to be a number above 0"
+// The range keeps out a pressure in pascals, kilopascals or inches of mercury.
+pub type AirPressure = F64 where 300.0 <= it <= 1200.0, "has to be a number from 300 to 1200 hPa"
 
 // Arden Buck's equation (1996) gives the saturation pressure over liquid water at t °C as
 // a × exp((b - t / d) × t / (c + t)).

@@ -13,7 +13,7 @@ import ./survey { Problem, Survey }
 // frames that can't be used are listed on standard error.
 data Options {
   capture: cli.FileOrDash,  // the capture file, or - for standard input
-  pressure: AirPressure,    // the air pressure in hectopascals, such as 1013.25
+  pressure: AirPressure,    // the air pressure, from 300 to 1200 hPa, such as 1013.25
   csv: Bool,                // print lines for a spreadsheet instead of a table
 }
 
@@ -89,7 +89,16 @@ fn run(options: Options) -> u8 {
 }
 
 fn main() -> u8 {
-  options = cli.read<Options>("dewlog") catch e { return cli.report(e) }
+  // The capture is only read, and results are only given, for a pressure that's in range.
+  claim before run(options) { 300.0 <= options.pressure <= 1200.0 }
+
+  options = cli.read<Options>("dewlog") catch e {
+    if e.reason is not :bad_float { return cli.report(e) }
+
+    // A number that's too large for a float ends up here, and cli's own message has no range.
+    return cli.report(cli.invalid("dewlog", "--pressure: has to be a number from 300 to 1200 hPa"))
+  }
+
   run(options) catch failure {
     match failure {
       :read_failed(reason) => io.report(2, "dewlog: {system.unquoted_line(reason)}")

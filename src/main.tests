@@ -121,13 +121,43 @@ test "an empty capture has no zones" with scenarios {
   with_tool(() => expect run_command("- -p 1000 --csv") == CommandResult { stdout: csv_header })
 }
 
-test "the pressure has to be stated, and be a number above 0" with scenarios {
+test "the pressure has to be stated, and be a number in range" with scenarios {
   with_tool(() => {
     for option in ["", "-p 0", "-p -5", "-p nan", "-p inf", "-p 1e999", "-p high"] {
       result = run_command("day {option}")
       expect result.exit_code == 2 and result.stdout == "" and result.stderr.contains("--pressure")
     }
   })
+}
+
+test "a pressure outside 300 to 1200 is refused before the capture is read" with scenarios {
+  pressure = each("299.99", "1200.01", "101325", "29.92", "0", "-1000", "1e999", "high")
+  arguments = each("day", "day --csv", "empty", "empty --csv", "missing", "-")
+  with_tool(() => {
+    write_file("empty", "")
+    faulty = capture_of([frame_of(4, [(F32.nan(), 20.0)])])
+    expect run_command("{arguments} --pressure {pressure}", input: faulty) == CommandResult {
+      exit_code: 2,
+      stderr: "dewlog: --pressure: has to be a number from 300 to 1200 hPa (see --help)\n",
+    }
+  })
+}
+
+test "pressures of 300 and 1200 are accepted" with scenarios {
+  headings = """
+    zone   used  unused  clamped  humidity  temp  dew point  ratio  pressure  dew point
+          pairs   pairs    pairs         %    °C         °C   g/kg       hPa     capped
+
+    """
+  with_tool(() => {
+    write_file("empty", "")
+    expect run_command("empty --pressure 300 --csv") == CommandResult { stdout: csv_header }
+    expect run_command("empty --pressure 1200") == CommandResult { stdout: headings }
+  })
+}
+
+test "the help gives the pressure's range" with scenarios {
+  with_tool(() => expect run_command("--help").stdout.contains("300 to 1200 hPa"))
 }
 
 test "a capture that can't be read gives no results" with scenarios {
