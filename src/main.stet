@@ -89,9 +89,6 @@ fn run(options: Options) -> u8 {
 }
 
 fn main() -> u8 {
-  // The capture is only read, and results are only given, for a pressure that's in range.
-  claim before run(options) { 300.0 <= options.pressure <= 1200.0 }
-
   options = cli.read<Options>("dewlog") catch e {
     if e.reason is not :bad_float { return cli.report(e) }
 
