@@ -10,8 +10,8 @@ None.
 4. A reported dew point is never above the temperature it came from.
 5. A frame whose count disagrees with its length is rejected whole, and never partly read.
 6. Every usable pair of readings in a sound frame counts once, and only for its own zone.
-7. A humidity that rounds to outside -10 to 120 is never used in any result, and in an accepted frame
-   it's always listed.
+7. A humidity that rounds to outside -10 to 120 is never used in any result, and in an accepted
+   frame it's always listed.
 8. A row says `yes` under "dew point capped" exactly when the cap lowered its dew point.
 9. No result is ever given for a pressure outside 300 to 1200 hPa.
 
@@ -28,8 +28,8 @@ None.
 - A zone has a row if any frame of its was accepted, and rows are in order of zone.
 - Every used pair has the same weight in its zone's means, and halves round away from zero.
 - The temperature that a dew point came from is the row's mean temperature. A row is capped if the
-  dew point of its mean vapor, rounded to 0.01 °C, is above that, and not if it's equal. A capped row
-  isn't listed, and doesn't change the exit code.
+  dew point of its mean vapor, rounded to 0.01 °C, is above that, and not if it's equal. A capped
+  row isn't listed, and doesn't change the exit code.
 - A result that doesn't exist is `-` in the table and empty in CSV. That's every result of a zone
   with no used pair, the dew point and its mark for one whose humidities are all 0, and the humidity
   ratio of one whose mean vapor pressure reaches the stated air pressure.

@@ -26,14 +26,14 @@ everything was used, 1 if something was listed, 2 if the options are wrong or th
 read, and 3 if output was lost. It's 141 if the reader of the results goes away, as after `| head`.
 
 Each humidity is rounded to 0.1%, and each temperature to 0.01 °C. A humidity from -10 to 120 is
-then clamped to 0–100, since sound sensors overshoot. One outside that is listed and its pair is left
-out, as is a temperature outside -80 to 100 °C.
+then clamped to 0–100, since sound sensors overshoot. One outside that is listed and its pair is
+left out, as is a temperature outside -80 to 100 °C.
 
-A row has the means of the pairs that were used. Its dew point and its humidity ratio (grams of water
-for each kilogram of dry air) come from the zone's mean vapor pressure, by Arden Buck's equation over
-liquid water. If that dew point, rounded to 0.01 °C, is above the mean temperature, the row shows the
-mean temperature in its place, and says `yes` in its last column (`dew_point_capped` in CSV). The
-ratio is left as it is. NOTES.md has the finer rules.
+A row has the means of the pairs that were used. Its dew point and its humidity ratio (grams of
+water for each kilogram of dry air) come from the zone's mean vapor pressure, by Arden Buck's
+equation over liquid water. If that dew point, rounded to 0.01 °C, is above the mean temperature,
+the row shows the mean temperature in its place, and says `yes` in its last column
+(`dew_point_capped` in CSV). The ratio is left as it is. NOTES.md has the finer rules.
 
 A day of 250 zones at one pair a second is 21.6 million pairs. That takes about 0.3 s in frames of
 60 pairs, and 0.9 s in frames of one. The capture is read a piece at a time, so it can be any size.
@@ -55,6 +55,8 @@ A sensor should also send `C0` before each frame. Otherwise a frame that's cut s
 next one, and the two are taken for one frame of the first zone. That's usually rejected, but it's
 used if their lengths happen to add up to what its count needs.
 
+Frames have no checksum, so a flipped bit in a zone or a reading can go unnoticed.
+
 ## What's proved
 **From a capture to its frames**
 - If a file is read without an error, and doesn't change meanwhile, all of it is cut into the frames
@@ -67,12 +69,14 @@ used if their lengths happen to add up to what its count needs.
 - A frame that's marked, or whose count disagrees with its length, changes no zone. It's put on the
   list once, with its number, its zone and the reason. Every other frame is accepted.
 - A NaN or infinite reading never enters the sums that a zone's results come from, and nor does the
-  other reading of its pair.
-- Every NaN or infinite reading of an accepted frame, and every temperature that's refused, is put
-  on the list once, in order, with its frame, zone, place and value. No other reading is.
+  other reading of its pair. The same goes for a humidity that rounds to outside -10 to 120.
+- Every NaN or infinite reading of an accepted frame, and every humidity or temperature that's
+  refused, is put on the list once, in order, with its frame, zone, place and value. No other
+  reading is.
 - Every pair of an accepted frame is counted once, for its own zone, as used or as unused. Each used
   pair is added to the sums once, and is counted as clamped if its humidity was.
 - A humidity is rounded to the nearest 0.1% within 0–100, and a temperature to the nearest 0.01 °C.
+  A humidity is accepted if it rounds to between -10 and 120 inclusive, and is otherwise refused.
   Every temperature from -80 to 100 °C is accepted, and none that's over 0.01 °C outside that.
 - Decoding readings two at a time gives the same values as decoding them one by one.
 
@@ -81,6 +85,8 @@ used if their lengths happen to add up to what its count needs.
   The humidity lies between 0 and 100 inclusive, after rounding.
 - Its dew point is never above its mean temperature, because it's capped there. Otherwise it's where
   the zone's mean vapor condenses, to 0.01 °C, by a formula that's only tested.
+- Its dew point is marked as capped exactly when the cap lowered it, by that same formula. Printing
+  the mark as `yes` or `no` is only tested.
 - A zone with a used pair lacks a dew point only if its humidities are all 0.
 - Working out those results never crashes, whatever the capture held.
 
