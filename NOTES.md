@@ -14,6 +14,12 @@ None.
    frame it's always listed.
 8. A row says `yes` under "dew point capped" exactly when the cap lowered its dew point.
 9. No result is ever given for a pressure outside 300 to 1200 hPa.
+10. A zone says `pass` only if it has a used pair, nothing was listed under it, and no excursion
+    outlasted the grace.
+11. With no grace, a used pair counts in exactly one excursion for each limit that it breaks, and in
+    no other.
+12. An unused pair never affects a low, a high or a worst value.
+13. Without `--excursions`, memory doesn't grow with the capture.
 
 ## Other rules
 - A reading is bad if it's NaN or infinite, a humidity that rounds to outside -10 to 120%, or a
@@ -25,7 +31,8 @@ None.
 - A frame is also rejected if it has a broken escape, or if the capture stops before its end byte.
 - A rejected frame is listed under the zone in its first two bytes, which may be damaged too. It's
   listed once, and its readings get no lines, even if they're NaN.
-- A zone has a row if any frame of its was accepted, and rows are in order of zone.
+- A zone has a row if any frame of its was accepted, or if the limits file names it. `*` names no
+  zone, so one that sent only rejected frames has no row or verdict by it. Rows are in order of zone.
 - Every used pair has the same weight in its zone's means, and halves round away from zero.
 - The temperature that a dew point came from is the row's mean temperature. A row is capped if the
   dew point of its mean vapor, rounded to 0.01 °C, is above that, and not if it's equal. A capped
@@ -39,3 +46,14 @@ None.
   fails, there are no results, though some problems may have been listed.
 - If the list of problems can't be written, there are no results either.
 - Below 0 °C, humidity and dew point are still over liquid water, and not over ice.
+- A line of the limits file is blank if all its cells are empty, as in `,,,,,`, which is how a
+  spreadsheet saves an empty row. Blank lines are skipped, even above the headings, but they count
+  toward the `line N` of a message. Only the first wrong line is reported.
+- Every other line has just six cells. A zone is digits, from 0 to 65535, so `07` repeats `7`. A
+  limit is digits, perhaps with `-` before them and a point and one or two digits after. So `+5`,
+  `.5`, `5.`, `5.000`, `1e1`, `5%` and a cell with spaces are all refused.
+- The limits file is read before the capture, and if it's wrong, the capture isn't read.
+- A limit isn't rounded, so a humidity of 55.6 breaks a maximum of 55.55, and one of 55.5 doesn't.
+- A zone whose used humidities are all 0 has no lowest dew margin.
+- Exit 4 goes by the zones' verdicts even with `--excursions`, which doesn't print them. So a zone
+  with `no_data` gives 4 though the list is empty. Exits 2, 3 and 141 outrank 4.
