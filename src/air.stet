@@ -45,6 +45,14 @@ fn condenses_at(vapor: F64, hundredths: Int) -> Bool {
   buck((F64(hundredths) - 0.5) / 100.0) <= vapor
 }
 
+// Solves Buck's equation for the dew point, in hundredths of a degree. This is only where the
+// search starts, so an error here would cost time but change no result.
+fn estimated_dew_point(vapor: F64) -> F64 {
+  log = (vapor / buck_a).ln()
+  slope = buck_b - log
+  (50.0 * buck_d * (slope - (slope * slope - 4.0 * buck_c / buck_d * log).sqrt())).round()
+}
+
 // It's capped if the vapor's own dew point is above the air's temperature, which is given instead.
 pub data DewPoint { celsius: Celsius, is_capped: Bool }
 
@@ -69,6 +77,15 @@ pub fn dew_point(vapor: F64, temperature: Temperature) -> DewPoint? {
   // A mean of vapor pressures can be more than air at the mean temperature could hold, so the
   // search goes no higher than that.
   var low = lowest_dew_point.units, high = temperature.units
+
+  // A dew margin needs this for every pair, and the estimate nearly always leaves nothing to
+  // search.
+  estimate = estimated_dew_point(vapor).to_int_clamped(low, high)
+  if condenses_at(vapor, estimate) {
+    low = estimate
+    if not condenses_at(vapor, estimate + 1) { high = estimate }
+  }
+
   while low < high {
     invariant lowest_dew_point.units <= low <= high <= temperature.units
 

@@ -87,3 +87,19 @@ test "there's no humidity ratio once the vapor reaches the air's pressure" {
   expect humidity_ratio(500.0, 500.0) is none
   expect humidity_ratio(501.0, 500.0) is none
 }
+
+// So any vapor has just one dew point, wherever the search for it starts.
+test "the pressure at which vapor condenses never falls as the air warms" {
+  for hundredths in lowest_dew_point.units..=hottest.units {
+    expect buck((F64(hundredths) - 0.5) / 100.0) <= buck((F64(hundredths) + 0.5) / 100.0)
+  }
+}
+
+// The estimate is most likely to be a step out at these.
+test "the dew point steps up just where the vapor condenses" {
+  for hundredths in -20_000..=10_000 {
+    edge = buck((F64(hundredths) - 0.5) / 100.0)
+    expect dew_point(edge, 100)?.celsius == Celsius.units(hundredths)
+    expect dew_point(F64.from_bits(edge.bits() - 1), 100)?.celsius == Celsius.units(hundredths - 1)
+  }
+}
