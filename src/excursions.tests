@@ -1,0 +1,52 @@
+import ./pairs { used_pair }
+
+const unused: F32 = 999.0
+
+// Each humidity is sent at 20 °C, two to a frame.
+fn tracker_of(rule: Rule, grace: Grace, keeps_list: Bool, humidities: [F32]) -> Tracker {
+  var tracker = Tracker(rule, grace, keeps_list)
+  for at, humidity in humidities { tracker.add(1 + at / 2, used_pair(humidity, 20.0)) }
+  tracker
+}
+
+fn found(limit: Limit, bound: Level, grace: Grace, humidities: List<F32>) -> Text {
+  runs = tracker_of(Rule { limit, bound }, grace, true, humidities).list()
+  runs.map(run => "{run.frame} {run.first}-{run.last} {run.pairs} {run.worst}").join(", ")
+}
+
+test "a value that's equal to its limit is within it, after rounding" {
+  expect found(:humidity_max, 60, 0, [60.0, 60.04, 60.06]) == "2 3-3 1 60.10"
+  expect found(:humidity_min, 40, 0, [39.94, 39.96, 40.0]) == "1 1-1 1 39.90"
+  expect found(:humidity_max, 55.55, 0, [55.5, 55.6]) == "1 2-2 1 55.60"
+  expect found(:humidity_max, 100, 0, [104.0]) == ""
+}
+
+test "an excursion goes on across frames, until a used pair is within the limit" {
+  expect found(:humidity_max, 60, 0, [50.0, 70.0, 82.0, 65.0, 60.0, 61.0])
+    == "1 2-4 3 82.00, 3 6-6 1 61.00"
+  expect found(:humidity_min, 40, 0, [30.0, 20.0, 35.0]) == "1 1-3 3 20.00"
+}
+
+test "an unused pair has a place, but neither ends nor lengthens an excursion" {
+  expect found(:humidity_max, 60, 0, [unused, 70.0, unused, 65.0, unused, 50.0]) == "1 2-4 2 70.00"
+  expect found(:humidity_max, 60, 2, [70.0, unused, 65.0, unused]) == ""
+}
+
+test "the grace ignores that many pairs or fewer" {
+  humidities: List<F32> = [70.0, 50.0, 70.0, 70.0, 50.0, 70.0, 70.0, 70.0]
+  expect found(:humidity_max, 60, 1, humidities) == "2 3-4 2 70.00, 3 6-8 3 70.00"
+  expect found(:humidity_max, 60, 2, humidities) == "3 6-8 3 70.00"
+  expect found(:humidity_max, 60, 3, humidities) == ""
+}
+
+test "dry air is within any dew margin, and so ends an excursion" {
+  expect found(:dew_margin_min, 100, 0, [50.0, 0.0, 100.0]) == "1 1-1 1 10.73, 2 3-3 1 0.00"
+}
+
+test "the count is the same with no list, and then nothing is kept" (sent: List<u8>, grace: u8) {
+  rule = Rule { limit: :humidity_max, bound: 60 }
+  humidities = sent.map(byte => F32(byte % 128))
+  counter = tracker_of(rule, grace % 3, false, humidities)
+  expect counter.count() == tracker_of(rule, grace % 3, true, humidities).list().size
+  expect counter.ended.is_empty()
+}
