@@ -4,7 +4,10 @@ import io
 import system
 import unix { Stderr }
 import ./air { AirPressure }
+import ./checks { Plan }
+import ./excursions { Grace }
 import ./frames
+import ./limits
 import ./report
 import ./slip { Splitter }
 import ./survey { Problem, Survey }
@@ -15,11 +18,29 @@ data Options {
   capture: cli.FileOrDash,  // the capture file, or - for standard input
   pressure: AirPressure,    // the air pressure, from 300 to 1200 hPa, such as 1013.25
   csv: Bool,                // print lines for a spreadsheet instead of a table
+  limits: cli.File?,        // check each zone against the limits in this CSV file
+  grace: Grace?,            // ignore excursions of N pairs or fewer (0 if it's left out)
+} where grace is none or limits is not none, "--grace needs --limits"
+
+Options is cli.Cli {
+  capture as "CAPTURE",
+  pressure as "-p --pressure HPA",
+  limits as "--limits FILE",
+  grace as "--grace N"
 }
 
-Options is cli.Cli { capture as "CAPTURE", pressure as "-p --pressure HPA" }
+type Failure = wrong_limits(Text) | read_failed(Text) | write_failed(Text)
 
-type Failure = read_failed(Text) | write_failed(Text)
+// Returns none if no limits were given.
+fn read_plan(options: Options) -> Plan? {
+  file = try options.limits
+  contents = io.read(file.path()) catch e { fail Failure.wrong_limits("{e}") }
+  given = limits.parse(contents) catch wrong {
+    fail Failure.wrong_limits("line {wrong.number}: {wrong.reason}")
+  }
+
+  Plan { limits: given, grace: options.grace else 0, keeps_list: false }
+}
 
 // Returns whether all of the capture could be used.
 fn read_capture(path: Path?, edit results: Survey) -> Bool {
@@ -73,18 +94,19 @@ fn print_problems(problems: [Problem]) {
 }
 
 fn run(options: Options) -> u8 {
-  var results = Survey()
+  var results = Survey(read_plan(options))
   is_clean = read_capture(options.capture.path(), edit results) catch io.Error(e) {
     fail Failure.read_failed("{e}")
   }
 
   text = if options.csv {
-    report.as_csv(results.zones, options.pressure)
+    report.as_csv(results.zones, options.pressure, results.checks)
   } else {
-    report.as_table(results.zones, options.pressure)
+    report.as_table(results.zones, options.pressure, results.checks)
   }
 
   io.with_stdout(add => add(text)) catch e { fail Failure.write_failed("{e}") }
+  if results.checks is some(checked) and checked.has_alarm() { return 4 }
   if is_clean { 0 } else { 1 }
 }
 
@@ -98,6 +120,7 @@ fn main() -> u8 {
 
   run(options) catch failure {
     match failure {
+      :wrong_limits(reason) => io.report(2, "dewlog: --limits: {system.unquoted_line(reason)}")
       :read_failed(reason) => io.report(2, "dewlog: {system.unquoted_line(reason)}")
       :write_failed(reason) =>
         io.report(3, "dewlog: output was lost: {system.unquoted_line(reason)}")

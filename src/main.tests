@@ -212,3 +212,119 @@ test "a reader that goes away ends the tool with 141" with scenarios {
     expect process.wait_for_exit(1m) == 141
   })
 }
+
+const limit_headings =
+  "zone,humidity_min,humidity_max,temperature_min,temperature_max,dew_margin_min"
+
+const checked_header = csv_header.trim_end()
+  + ",humidity_low,humidity_high,temperature_low,temperature_high,dew_margin_low,excursions,verdict\n"
+
+// Runs the tool with these lines of limits, on a capture that's given in hex.
+fn check_with(lines: Str, options: Str, hex: Str) -> CommandResult {
+  capture = codec.from_hex(hex.replace(" ", "")) else panic("it should be hex")
+  write_file("limits", "{limit_headings}\n{lines}\n")
+  run_command("- --pressure 1013.25 --limits limits {options}", input: capture)
+}
+
+const eventful_day = "01 00 02 00 80 53 00 4d 60 54 00 4d c0"  // (60, 20) and (70, 20)
+  + "02 00 01 00 40 52 00 4d c0"                          // (50, 20)
+  + "01 00 02 00 00 7e 00 4d 20 55 db dc 4d c0"           // (NaN, 20) and (82, 23)
+  + "01 00 02 00 40 52 00 4d c0"                          // a wrong count
+  + "01 00 03 00 10 54 00 4d 40 52 00 4d 80 4f 00 4d c0"  // (65, 20), (50, 20) and (30, 20)
+
+const eventful_problems = """
+  frame 3, zone 1: pair 1's humidity is NaN
+  frame 4, zone 1: rejected, as a count of 2 needs 12 bytes but it has 8
+
+  """
+
+test "with limits, a row has its lows, highs and verdict" with scenarios {
+  rows = """
+    1,6,1,0,59.5,20.50,12.57,9.066,1013.25,no,30.0,82.0,20.00,23.00,3.24,3,fail
+    2,1,0,0,50.0,20.00,9.27,7.260,1013.25,no,50.0,50.0,20.00,20.00,10.73,0,pass
+
+    """
+  with_tool(() => {
+    expect check_with("*,40,60,16,22,", "--csv", eventful_day)
+      == CommandResult { exit_code: 4, stdout: checked_header + rows, stderr: eventful_problems }
+  })
+}
+
+test "a zone with a problem is partial, and one with no limit has no verdict" with scenarios {
+  hex = "01 00 01 00 c0"  // a wrong count
+    + "01 00 01 00 40 52 00 4d c0"              // (50, 20)
+    + "02 00 02 00 40 52 00 4d 40 52 d0 57 c0"  // (50, 20) and (50, 125)
+    + "03 00 02 00 60 54 00 4d 80 53 00 4d c0"  // (70, 20) and (60, 20)
+    + "04 00 01 00 a0 55 00 4d c0"              // (90, 20)
+  rows = """
+    1,1,0,0,50.0,20.00,9.27,7.260,1013.25,no,50.0,50.0,20.00,20.00,10.73,0,partial
+    2,1,1,0,50.0,20.00,9.27,7.260,1013.25,no,50.0,50.0,20.00,20.00,10.73,0,partial
+    3,2,0,0,65.0,20.00,13.23,9.472,1013.25,no,60.0,70.0,20.00,20.00,5.63,0,pass
+    4,1,0,0,90.0,20.00,18.31,13.192,1013.25,no,90.0,90.0,20.00,20.00,1.69,,
+
+    """
+  with_tool(() => {
+    expect check_with("*,40,60,,,\n4,,,,,", "--csv --grace 1", hex) == CommandResult {
+      exit_code: 1,
+      stdout: checked_header + rows,
+      stderr: """
+        frame 1, zone 1: rejected, as a count of 1 needs 8 bytes but it has 4
+        frame 3, zone 2: pair 2's temperature is 125 °C, outside -80 to 100
+
+        """,
+    }
+  })
+}
+
+test "a zone that the limits name has a row though it sent nothing" with scenarios {
+  with_tool(() => {
+    write_file(
+      "limits",
+      "\u{feff}{limit_headings}\r\n12,45,\"55.5\",-2.25,,\r\n\r\n*,40,60,,,\r\n3,,,,,\r\n",
+    )
+    expect run_command("- --pressure 1013.25 --csv --limits limits") == CommandResult {
+      exit_code: 4,
+      stdout: checked_header
+        + "3,0,0,0,,,,,1013.25,,,,,,,,\n12,0,0,0,,,,,1013.25,,,,,,,0,no_data\n",
+    }
+  })
+}
+
+test "the table has the same columns" with scenarios {
+  table_text = """
+    zone   used  unused  clamped  humidity   temp  dew point  ratio  pressure  dew point  humidity  humidity    temp     temp  dew margin  excursions  verdict
+          pairs   pairs    pairs         %     °C         °C   g/kg       hPa     capped     low %    high %  low °C  high °C      low °C
+       2      1       0        0      50.0  20.00       9.27  7.260   1013.25         no      50.0      50.0   20.00    20.00       10.73           0     pass
+       3      0       0        0         -      -          -      -   1013.25          -         -         -       -        -           -           -        -
+
+    """
+  with_tool(() => {
+    expect check_with("*,50,50,,,\n3,,,,,", "", "02 00 01 00 40 52 00 4d c0")
+      == CommandResult { stdout: table_text }
+  })
+}
+
+test "limits that are wrong or can't be read are refused before the capture is read"
+    with scenarios {
+  with_tool(() => {
+    expect check_with("1,40,60,,,\n2,60,40,,,", "--csv", eventful_day) == CommandResult {
+      exit_code: 2,
+      stderr: "dewlog: --limits: line 3: humidity_min is above humidity_max\n",
+    }
+
+    expect run_command("day -p 1000 --limits x")
+      == CommandResult { exit_code: 2, stderr: "dewlog: --limits: \"x\": no such file or folder\n" }
+  })
+}
+
+test "the grace is a whole number from 0, and needs limits" with scenarios {
+  with_tool(() => {
+    for grace in ["-1", "1.5", "1e1", "few"] {
+      result = check_with("*,40,60,,,", "--grace {grace}", "")
+      expect result.exit_code == 2 and result.stdout == "" and result.stderr.contains("--grace")
+    }
+
+    expect run_command("day -p 1000 --grace 0")
+      == CommandResult { exit_code: 2, stderr: "dewlog: --grace needs --limits (see --help)\n" }
+  })
+}

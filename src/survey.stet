@@ -1,4 +1,5 @@
 // Goes through a capture's frames. It keeps each zone's totals, and lists what it can't use.
+import ./checks { Checks, Plan }
 import ./frames { Rejection }
 import ./readings { humidity, temperature }
 import ./slip { Cut, Flaw }
@@ -16,6 +17,7 @@ pub data Problem { frame: Int, zone: u16?, fault: Fault }
 
 pub type Survey {
   pub readonly zones: Map<u16, Totals> = Map(),
+  pub readonly checks: Checks? = none,  // It's none if no limits were given.
   pub readonly frame_count: Int = 0,
   pub readonly seen: ProofOnly<List<Cut>> = proof_only([]),  // Every frame so far.
   readings: List<F32> = [],                                  // Scratch space.
@@ -23,7 +25,9 @@ pub type Survey {
   claim @frame_count == @seen.size
   claim are_totals_of(@zones, @seen)
 
-pub fn Survey.new() -> Survey { Survey {} }
+pub fn Survey.new(plan: Plan? = none) -> Survey {
+  Survey { checks: plan.map(given => Checks(given)) }
+}
 
 pub fn Survey.add_frame(edit self, bytes: [u8], flaw: Flaw?, edit problems: List<Problem>) {
   spec is_sound = flaw is none and frames.count_agrees(bytes)
@@ -68,17 +72,20 @@ pub fn Survey.add_frame(edit self, bytes: [u8], flaw: Flaw?, edit problems: List
   @seen = proof_only(@seen + [Cut { bytes, flaw }])
   if flaw is some(found) {
     problems.push(Problem { frame: @frame_count, zone: bytes.le16(0), fault: :flawed(found) })
+    if edit @checks is some(checks) { checks.add_rejected(bytes.le16(0)) }
     return
   }
 
   frame = frames.parse(bytes) catch rejection {
     problems.push(Problem { frame: @frame_count, zone: bytes.le16(0), fault: :rejected(rejection) })
+    if edit @checks is some(checks) { checks.add_rejected(bytes.le16(0)) }
     return
   }
 
   frames.decode(frame.payload, edit @readings)
   edit zone_totals = @zones.get_or_insert(frame.zone, Totals())
   add_pairs(@readings, @frame_count, frame.zone, edit zone_totals, edit problems)
+  if edit @checks is some(checks) { checks.add_accepted(@frame_count, frame.zone, @readings) }
 }
 
 fn add_pairs(
