@@ -5,6 +5,7 @@ import system
 import unix { Stderr }
 import ./air { AirPressure }
 import ./checks { Plan }
+import ./excursion_list
 import ./excursions { Grace }
 import ./frames
 import ./limits
@@ -20,7 +21,10 @@ data Options {
   csv: Bool,                // print lines for a spreadsheet instead of a table
   limits: cli.File?,        // check each zone against the limits in this CSV file
   grace: Grace?,            // ignore excursions of N pairs or fewer (0 if it's left out)
-} where grace is none or limits is not none, "--grace needs --limits"
+  excursions: Bool,         // list each excursion instead of the zones' rows
+}
+  where grace is none or limits is not none, "--grace needs --limits",
+    not excursions or limits is not none, "--excursions needs --limits"
 
 Options is cli.Cli {
   capture as "CAPTURE",
@@ -39,7 +43,7 @@ fn read_plan(options: Options) -> Plan? {
     fail Failure.wrong_limits("line {wrong.number}: {wrong.reason}")
   }
 
-  Plan { limits: given, grace: options.grace else 0, keeps_list: false }
+  Plan { limits: given, grace: options.grace else 0, keeps_list: options.excursions }
 }
 
 // Returns whether all of the capture could be used.
@@ -93,19 +97,29 @@ fn print_problems(problems: [Problem]) {
   if Stderr.write(lines) is not :done { fail Failure.write_failed("problems couldn't be listed") }
 }
 
+fn print_results(options: Options, results: Survey) {
+  io.with_stdout(add => {
+    if options.excursions and results.checks is some(checked) {
+      if options.csv {
+        excursion_list.write_csv(checked, add)
+      } else {
+        excursion_list.write_table(checked, add)
+      }
+    } else if options.csv {
+      add(report.as_csv(results.zones, options.pressure, results.checks))
+    } else {
+      add(report.as_table(results.zones, options.pressure, results.checks))
+    }
+  })
+}
+
 fn run(options: Options) -> u8 {
   var results = Survey(read_plan(options))
   is_clean = read_capture(options.capture.path(), edit results) catch io.Error(e) {
     fail Failure.read_failed("{e}")
   }
 
-  text = if options.csv {
-    report.as_csv(results.zones, options.pressure, results.checks)
-  } else {
-    report.as_table(results.zones, options.pressure, results.checks)
-  }
-
-  io.with_stdout(add => add(text)) catch e { fail Failure.write_failed("{e}") }
+  print_results(options, results) catch e { fail Failure.write_failed("{e}") }
   if results.checks is some(checked) and checked.has_alarm() { return 4 }
   if is_clean { 0 } else { 1 }
 }
