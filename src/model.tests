@@ -101,7 +101,28 @@ fn check_results(cells: [Str], used: [(F64, F64)]) {
 // What the command should make of the frames so far. `listed` has the start of each problem's line.
 type Model { frame_count: Int = 0, zones: Map<u16, ZoneModel> = Map(), listed: List<Text> = [] }
 
-data ZoneModel { used: List<(F64, F64)> = [], unused: Int = 0, clamped: Int = 0 }
+data ZoneModel {
+  used: List<(F64, F64)> = [],
+  unused: Int = 0,
+  clamped: Int = 0,
+  points: List<Point> = [],
+}
+
+// A used pair. It has a value in hundredths for each column of limits.
+data Point { frame: Int, place: Int, values: List<Int?> }
+
+fn values_of(h: F64, t: F64) -> List<Int?> {
+  (humidity, temperature) = (hundredths(h), hundredths(t))
+  margin: Int? = if h == 0.0 {
+    none
+  } else {
+    temperature - min(hundredths(dew_point(h / 100.0 * saturation(t))), temperature)
+  }
+
+  [humidity, humidity, temperature, temperature, margin]
+}
+
+fn hundredths(value: F64) -> Int { (value * 100.0).round().to_int() else panic("it's finite") }
 
 fn Model.reject(edit self, zone: u16?, reason: Str) {
   @frame_count += 1
@@ -124,6 +145,8 @@ fn Model.accept(edit self, zone: u16, pairs: [(F16, F16)]) {
     if -10.0 <= h <= 120.0 and -80.0 <= t <= 100.0 {
       sums.used.push((h.clamp(0.0, 100.0), t))
       sums.clamped += Int(h < 0.0 or h > 100.0)
+      values = values_of(h.clamp(0.0, 100.0), t)
+      sums.points.push(Point { frame: @frame_count, place: sums.used.size + sums.unused, values })
     } else {
       sums.unused += 1
     }
@@ -276,5 +299,137 @@ test "the command agrees with it when standard input comes a few bytes at a time
     exit_code = process.wait_for_exit(1m) else panic("the input has ended")
     model_of(capture)
       .check(CommandResult { exit_code, stdout: process.stdout(), stderr: process.stderr() })
+  })
+}
+
+// A cell of limits. One that's near a pair's value is equal to it, or a hundredth either side.
+type Cell = empty | anywhere(u16) | near(pair: u8, offset: u8)
+type Line = [Cell; 5]
+type NamedZone = u16 where it <= 3
+
+const limit_names: List<Text> = [
+  "humidity_min", "humidity_max", "temperature_min", "temperature_max", "dew_margin_min",
+]
+
+// Makes a line that's valid. Its limits are in hundredths.
+fn Model.bounds_of(self, line: Line) -> List<Int?> {
+  points = @zones.values().flat_map(zone => zone.points)
+  var bounds = List<Int?>()
+  for column, cell in line {
+    bound: Int? = match cell {
+      :empty => none
+      :anywhere(number) => Int(number) % 10_001
+      :near(_, _) if points.is_empty() => none
+      :near(pair, offset) =>
+        points[Int(pair) % points.size].values[column].map(value => value + Int(offset) % 3 - 1)
+    }
+
+    bounds.push(bound.map(it => it.clamp(if column is 2 | 3 { -8000 } else { 0 }, 10_000)))
+  }
+
+  for at in [0, 2] {
+    if bounds[at] is some(low) and bounds[at + 1] is some(high) and low > high {
+      bounds.swap(at, at + 1)
+    }
+  }
+
+  bounds
+}
+
+fn shown(value: Int?, places: Int) -> Text { (F64(value else return "") / 100.0).to_fixed(places) }
+
+fn limits_line(zone: Str, bounds: [Int?]) -> Text {
+  "{zone},{bounds.map(bound => shown(bound, 2)).join(",")}\n"
+}
+
+fn breaks(point: Point, column: Int, bounds: [Int?]) -> Bool {
+  (some(value), some(bound)) = (point.values[column], bounds[column]) else return false
+  if limit_names[column].ends_with("_min") { value < bound } else { value > bound }
+}
+
+// Looks ahead from each pair that begins an excursion, and so finds them in the list's order.
+fn excursion_rows(zone: u16, points: [Point], bounds: [Int?], grace: Int) -> List<Text> {
+  var rows = List<Text>()
+  for at, first in points {
+    for column, name in limit_names {
+      if at > 0 and breaks(points[at - 1], column, bounds) { continue }
+      rest = points[at..]
+      run = rest[..rest.find_where(point => not breaks(point, column, bounds)) else rest.size]
+      if run.size <= grace { continue }
+      values = run.filter_map(point => point.values[column])
+      worst = if name.ends_with("_min") { values.min() } else { values.max() }
+      places = "{first.frame},{first.place},{run[run.size - 1].place},{run.size}"
+      rows.push("{zone},{name},{places},{shown(worst, if column < 2 { 1 } else { 2 })}")
+    }
+  }
+
+  rows
+}
+
+// The columns that limits add to a zone's row.
+fn Model.checked_cells(self, zone: u16, points: [Point], bounds: [Int?], count: Int) -> Text {
+  values = [0, 2, 4].map(column => points.filter_map(point => point.values[column]))
+  humidities = "{shown(values[0].min(), 1)},{shown(values[0].max(), 1)}"
+  degrees = "{shown(values[1].min(), 2)},{shown(values[1].max(), 2)},{shown(values[2].min(), 2)}"
+  if bounds.all(bound => bound is none) { return "{humidities},{degrees},," }
+  verdict = if count > 0 {
+    "fail"
+  } else if points.is_empty() {
+    "no_data"
+  } else if @listed.any(line => line.contains(", zone {zone}: ")) {
+    "partial"
+  } else {
+    "pass"
+  }
+
+  "{humidities},{degrees},{count},{verdict}"
+}
+
+test "the command agrees with it on limits, in both reports" (
+  frames: List<(Sent, Noise, u8)>,
+  named: Map<NamedZone, Line>,
+  others: Line?,
+  grace_choice: u8,
+) with scenarios {
+  // Most frames are left sound, so that excursions have a chance to cross them.
+  capture = frames.flat_map(((sent, noise, luck)) => if luck % 4 == 3 {
+    wire_bytes(sent, noise)
+  } else {
+    wire_bytes(Sent { ..sent, damage: :intact }, :quiet)
+  })
+
+  model = model_of(capture)
+  grace = Int(grace_choice) % 4
+  var file = "zone,{limit_names.join(",")}\n", zones = Set.of(model.zones.keys())
+  if others is some(line) { file.add(limits_line("*", model.bounds_of(line))) }
+  for zone, line in named {
+    file.add(limits_line("{zone}", model.bounds_of(line)))
+    _ = zones.add(zone)
+  }
+
+  scenarios.run(main.main, autostart: false, () => {
+    write_file("day", capture)
+    write_file("limits", file)
+    plain = run_command("day -p 900 --csv")
+    model.check(plain)
+
+    var rows = List<Text>(), list = List<Text>(), exit_code = plain.exit_code
+    for zone in zones.keys().sorted() {
+      line: Line = (if zone <= 3 { named.get(zone) } else { none }) else others else [:empty; 5]
+      bounds = model.bounds_of(line)
+      points = (model.zones.get(zone) else ZoneModel {}).points
+      found = excursion_rows(zone, points, bounds, grace)
+      cells = model.checked_cells(zone, points, bounds, found.size)
+      start = plain.stdout.lines().first_where(row => row.starts_with("{zone},"))
+      rows.push(if start is some(row) { "{row},{cells}" } else { "{zone},0,0,0,,,,,900,,{cells}" })
+      list.extend(found)
+      if cells.ends_with("fail") or cells.ends_with("no_data") { exit_code = 4 }
+    }
+
+    for (option, expected) in [("", rows), ("--excursions", list)] {
+      result = run_command("day -p 900 --csv --limits limits --grace {grace} {option}")
+      expect result.exit_code == exit_code and result.stderr == plain.stderr
+      expect result.stdout.lines()[1..].join("\n") == expected.join("\n")
+    }
   })
 }
