@@ -10,13 +10,13 @@ def frame(zone, pairs):
     return body.replace(b"\xdb", b"\xdb\xdd").replace(b"\xc0", b"\xdb\xdc") + b"\xc0"
 
 
-def run(capture, exit_code):
+def run(capture, exit_code, *options):
     """Returns the rows of results and the lines of problems, which a file and a pipe both give."""
     with open("capture", "wb") as file:
         file.write(capture)
     outputs = []
     for source, piped in (("capture", b""), ("-", capture)):
-        command = [os.environ["PROGRAM"], source, "--pressure", "1013.25", "--csv"]
+        command = [os.environ["PROGRAM"], source, "--pressure", "1013.25", "--csv", *options]
         done = subprocess.run(command, input=piped, capture_output=True, timeout=50)
         assert done.returncode == exit_code, (source, done.returncode, done.stderr[:500])
         outputs.append((done.stdout.decode().splitlines()[1:], done.stderr.decode().splitlines()))
@@ -65,3 +65,33 @@ assert problems == [
 # A file that isn't a capture at all.
 rows, problems = run(bytes(20_000_000), 1)
 assert (rows, problems) == ([], ["frame 1, zone 0: rejected, as the capture ends inside it"])
+
+# A day of 250 zones with limits. Each is too damp from half past every hour, for half a minute.
+with open("limits", "w") as file:
+    file.write("zone,humidity_min,humidity_max,temperature_min,temperature_max,dew_margin_min\n")
+    file.write("*,40,60,16,22,2\n")
+steady = b"".join(frame(zone, [(50, 20)] * 60) for zone in range(250))
+damp = b"".join(frame(zone, [(82, 20)] * 30 + [(50, 20)] * 30) for zone in range(250))
+day = (steady * 30 + damp + steady * 29) * 24
+rows, problems = run(day, 4, "--limits", "limits")
+assert [row.split(",", 10)[10] for row in rows] == ["50.0,82.0,20.00,20.00,3.16,24,fail"] * 250
+assert problems == []
+rows, _ = run(day, 4, "--limits", "limits", "--excursions", "--grace", "29")
+assert rows == [
+    f"{zone},humidity_max,{250 * minute + zone + 1},{60 * minute + 1},{60 * minute + 30},30,82.0"
+    for zone in range(250)
+    for minute in range(30, 1440, 60)
+]
+
+# A sensor that swings between two limits all day has an excursion for every pair.
+rows, _ = run(frame(5, [(61, 20), (39, 20)] * 30) * 1440, 4, "--limits", "limits", "--excursions")
+assert rows == [
+    f"5,humidity_{name},{at // 60 + 1},{at + 1},{at + 1},1,{worst}"
+    for at, (name, worst) in enumerate([("max", "61.0"), ("min", "39.0")] * 43200)
+]
+
+# The limits name every zone there can be, and none sends anything.
+with open("limits", "a") as file:
+    file.writelines(f"{zone},40,,,,\n" for zone in reversed(range(65536)))
+rows, _ = run(b"", 4, "--limits", "limits")
+assert rows == [f"{zone},0,0,0,,,,,1013.25,,,,,,,0,no_data" for zone in range(65536)]

@@ -35,8 +35,14 @@ expect_text err 'no such file or folder'
 expect_exit 0 "$PROGRAM" --help
 expect_text out usage
 
+# Zone 7 is too damp for these limits.
+printf 'zone,humidity_min,humidity_max,temperature_min,temperature_max,dew_margin_min\n7,,45,,,\n' > limits
+expect_exit 4 "$PROGRAM" clean --pressure 1000 --csv --limits limits --excursions
+expect_text out '7,humidity_max,1,1,1,1,50.0'
+
 # Losing either the results or the list of problems is a failure.
 if [ -w /dev/full ]; then
   expect_exit 3 sh -c '"$0" faulty --pressure 1000 2> /dev/full' "$PROGRAM"
   expect_exit 3 sh -c '"$0" clean --pressure 1000 > /dev/full' "$PROGRAM"
+  expect_exit 3 sh -c '"$0" clean --pressure 1000 --limits limits --excursions > /dev/full' "$PROGRAM"
 fi
