@@ -62,7 +62,7 @@ pub fn dew_point(vapor: F64, temperature: Temperature) -> DewPoint? {
   proved require vapor >= 0.0
   claim terminates
   claim (result is none) == (vapor == 0.0)
-  claim if result is some(dew) { dew.celsius <= temperature }
+  claim if result is some(dew) { lowest_dew_point <= dew.celsius <= temperature }
   claim if result is some(dew) {
     condenses_at(vapor, dew.celsius.units)
       and (dew.celsius == temperature or not condenses_at(vapor, dew.celsius.units + 1))

@@ -1,5 +1,5 @@
 // Checks every zone against its limits, and gives each its verdict.
-import ./excursions { Grace }
+import ./excursions { Grace, Sent, breaks, runs_in }
 import ./limits { Limits }
 import ./pairs { used_pair }
 import ./watch { Watch }
@@ -21,8 +21,16 @@ pub type Checks {
   pub readonly watches: Map<u16, Watch>,  // Each zone that's named, or has an accepted frame.
   pub readonly listed: Set<u16> = Set(),  // Each zone that a problem was listed under.
 }
+  claim every zone, zone_watch in @watches {
+    zone_watch.follows(@plan.limits.rules_for(zone), @plan.grace, @plan.keeps_list)
+  }
 
 pub fn Checks.new(take plan: Plan) -> Checks {
+  claim identical(result.plan, plan) and result.listed.is_empty()
+  claim every zone: u16 {
+    result.watches.has(zone) == plan.limits.named.has(zone) and result.sent_by(zone).size == 0
+  }
+
   var watches = Map<u16, Watch>()
   for zone, _ in plan.limits.named { watches[zone] = plan.new_watch(zone) }
   Checks { plan, watches }
@@ -32,6 +40,17 @@ fn Plan.new_watch(self, zone: u16) -> Watch { Watch(@limits.rules_for(zone), @gr
 
 // Humidities and temperatures alternate in `readings`.
 pub fn Checks.add_accepted(edit self, frame: Int, zone: u16, readings: [F32]) {
+  claim identical(@plan, old @plan) and @watches.has(zone)
+  claim @sent_by(zone) == (old self).sent_by(zone) + sent_in(frame, readings, readings.size / 2)
+  claim every other: u16 {
+    other == zone or identical(@watches.get(other), (old @watches).get(other))
+  }
+
+  claim every other: u16 {
+    @listed.has(other)
+      == ((old @listed).has(other) or (other == zone and has_unused(readings, readings.size / 2)))
+  }
+
   edit zone_watch = @watches.get_or_insert_by(zone, () => @plan.new_watch(zone))
   for at in 0..readings.size / 2 {
     pair = used_pair(readings[2 * at], readings[2 * at + 1])
@@ -42,11 +61,33 @@ pub fn Checks.add_accepted(edit self, frame: Int, zone: u16, readings: [F32]) {
 
 // The zone is none if the frame is too short to have one.
 pub fn Checks.add_rejected(edit self, zone: u16?) {
+  claim identical(@plan, old @plan) and identical(@watches, old @watches)
+  claim every other: u16 {
+    @listed.has(other) == ((old @listed).has(other) or zone == other)
+  }
+
   if zone is some(number) { _ = @listed.add(number) }
 }
 
 // Returns none for a zone with no row, or with no limit.
 pub fn Checks.verdict(self, zone: u16) -> Verdict? {
+  spec rules = @plan.limits.rules_for(zone)
+  spec sent = @sent_by(zone)
+  spec has_excursion = any rule in rules {
+    any run in runs_in(rule, sent) { run.pairs > @plan.grace }
+  }
+
+  spec has_data = any one in sent { one.pair is not none }
+  claim (result is none) == (not @watches.has(zone) or rules.is_empty())
+  claim if result is some(verdict) {
+    match verdict {
+      :failed => has_excursion
+      :no_data => not has_excursion and not has_data
+      :partial => not has_excursion and has_data and @listed.has(zone)
+      :passed => not has_excursion and has_data and not @listed.has(zone)
+    }
+  }
+
   zone_watch = try @watches.get(zone)
   if (try zone_watch.excursion_count()) > 0 { return :failed }
   if zone_watch.extremes is none { return :no_data }
@@ -54,5 +95,38 @@ pub fn Checks.verdict(self, zone: u16) -> Verdict? {
 }
 
 pub fn Checks.has_alarm(self) -> Bool {
+  claim result == any zone: u16 { @verdict(zone) is some(:failed | :no_data) }
+
   @watches.any((zone, _) => @verdict(zone) is some(verdict) and verdict.is_alarm)
+}
+
+// With no grace, no used pair of a zone that passes is outside any of its limits.
+pub proof fn pass_hides_nothing(checks: Checks, zone: u16, rule: limits.Rule, at: Int) {
+  require checks.plan.grace == 0 and checks.verdict(zone) == :passed
+  require checks.plan.limits.rules_for(zone).has(rule) and 0 <= at < checks.sent_by(zone).size
+  claim not breaks(rule, checks.sent_by(zone)[at])
+
+  if checks.sent_by(zone)[at].pair is not none {
+    excursions.pair_counts_once(rule, checks.sent_by(zone), at)
+  }
+}
+
+pub spec fn Checks.sent_by(self, zone: u16) -> [Sent] {
+  if @watches.get(zone) is some(found) { found.sent } else { [] }
+}
+
+// The first `count` pairs of a frame's readings.
+pub spec fn sent_in(frame: Int, readings: [F32], count: Int) -> [Sent] {
+  require 0 <= 2 * count <= readings.size
+  decreases count
+
+  if count == 0 { return [] }
+  pair = used_pair(readings[2 * count - 2], readings[2 * count - 1])
+  sent_in(frame, readings, count - 1) + [Sent { frame, pair }]
+}
+
+pub spec fn has_unused(readings: [F32], count: Int) -> Bool {
+  require 0 <= 2 * count <= readings.size
+
+  any at in 0..count { used_pair(readings[2 * at], readings[2 * at + 1]) is none }
 }

@@ -1,4 +1,6 @@
 // Finds the runs of one zone's used pairs that break one limit.
+part proofs/excursions
+
 import ./limits { Level, Limit, Rule }
 import ./pairs { Pair }
 
@@ -15,11 +17,20 @@ pub type Tracker {
   pub readonly rule: Rule,
   pub readonly grace: Grace,
   pub readonly keeps_list: Bool,
-  place: Int = 0,  // The latest pair's.
+  pub readonly sent: ProofOnly<List<Sent>> = proof_only([]),  // Every pair so far.
+  place: Int = 0,                                             // The latest pair's.
   open: Excursion? = none,
   ended_count: Int = 0,
   ended: List<Excursion> = [],
 }
+  claim @place == @sent.size and 0 <= @ended_count <= @place - Int(@open is not none)
+  claim @open.map(excursion => run_of(excursion)) == open_run(@rule, @sent)
+  claim @ended_count == past_grace(ended_runs(@rule, @sent), @grace).size
+  claim if @keeps_list {
+    runs_of(@ended) == past_grace(ended_runs(@rule, @sent), @grace)
+  } else {
+    @ended.is_empty()
+  }
 
 pub fn Tracker.new(rule: Rule, grace: Grace, keeps_list: Bool) -> Tracker {
   Tracker { rule, grace, keeps_list }
@@ -27,9 +38,22 @@ pub fn Tracker.new(rule: Rule, grace: Grace, keeps_list: Bool) -> Tracker {
 
 // Takes the zone's next pair, which is none if it's unused.
 pub fn Tracker.add(edit self, frame: Int, pair: Pair?) {
+  claim @sent == old @sent + [Sent { frame, pair }]
+  claim @rule == old @rule and @grace == old @grace and @keeps_list == old @keeps_list
+
+  @sent = proof_only(@sent + [Sent { frame, pair }])
   @place += 1
   used = pair else return
-  level = breach(@rule, used) else return @end_excursion()
+  level = breach(@rule, used) else {
+    if outlasting(@open, @grace) is some(excursion) {
+      @ended_count += 1
+      if @keeps_list { @ended.push(excursion) }
+    }
+
+    @open = none
+    return
+  }
+
   if edit @open is some(excursion) {
     excursion.last = @place
     excursion.pairs += 1
@@ -46,27 +70,23 @@ pub fn Tracker.add(edit self, frame: Int, pair: Pair?) {
   }
 }
 
-fn Tracker.end_excursion(edit self) {
-  if @open_past_grace() is some(excursion) {
-    @ended_count += 1
-    if @keeps_list { @ended.push(excursion) }
-  }
-
-  @open = none
-}
-
 // The end of the capture ends an excursion too, so the open one is counted and listed.
-pub fn Tracker.count(self) -> Int { @ended_count + Int(@open_past_grace() is not none) }
+pub fn Tracker.count(self) -> Int {
+  claim result == past_grace(runs_in(@rule, @sent), @grace).size
+
+  @ended_count + Int(outlasting(@open, @grace) is not none)
+}
 
 pub fn Tracker.list(self) -> List<Excursion> {
   require @keeps_list
+  claim runs_of(result) == past_grace(runs_in(@rule, @sent), @grace)
 
-  if @open_past_grace() is some(excursion) { @ended + [excursion] } else { @ended }
+  if outlasting(@open, @grace) is some(excursion) { @ended + [excursion] } else { @ended }
 }
 
-fn Tracker.open_past_grace(self) -> Excursion? {
-  excursion = try @open
-  if excursion.pairs > @grace { excursion } else { none }
+fn outlasting(open: Excursion?, grace: Grace) -> Excursion? {
+  excursion = try open
+  if excursion.pairs > grace { excursion } else { none }
 }
 
 // Returns the pair's value if it breaks the rule.
@@ -77,4 +97,124 @@ fn breach(rule: Rule, pair: Pair) -> Level? {
 
 fn is_beyond(limit: Limit, level: Level, mark: Level) -> Bool {
   if limit.is_minimum { level < mark } else { level > mark }
+}
+
+// The rest is for claims. It says what the excursions are, given all of a zone's pairs.
+
+// A pair as `add` gets it.
+pub spec data Sent { frame: Int, pair: Pair? }
+
+// An Excursion, with its worst value in hundredths.
+pub spec data Run { limit: Limit, frame: Int, first: Int, last: Int, pairs: Int, worst: Int }
+
+pub spec fn run_of(excursion: Excursion) -> Run {
+  Run {
+    limit: excursion.limit,
+    frame: excursion.frame,
+    first: excursion.first,
+    last: excursion.last,
+    pairs: excursion.pairs,
+    worst: excursion.worst.units,
+  }
+}
+
+pub spec fn runs_of(excursions: [Excursion]) -> [Run] {
+  excursions.map(excursion => run_of(excursion))
+}
+
+pub spec fn past_grace(runs: [Run], grace: Int) -> [Run] { runs.filter(run => run.pairs > grace) }
+
+pub spec fn runs_in(rule: Rule, sent: [Sent]) -> [Run] {
+  if open_run(rule, sent) is some(run) {
+    ended_runs(rule, sent) + [run]
+  } else {
+    ended_runs(rule, sent)
+  }
+}
+
+spec fn ended_runs(rule: Rule, sent: [Sent]) -> [Run] {
+  last = sent.last() else return []
+  before = sent[..sent.size - 1]
+  if is_within(rule, last) and open_run(rule, before) is some(run) {
+    return ended_runs(rule, before) + [run]
+  }
+
+  ended_runs(rule, before)
+}
+
+spec fn open_run(rule: Rule, sent: [Sent]) -> Run? {
+  last = sent.last() else return none
+  earlier = open_run(rule, sent[..sent.size - 1])
+  if last.pair is none { return earlier }
+  if not breaks(rule, last) { return none }
+  value = value_for(rule.limit, last) else return none
+  run = earlier else return Run {
+    limit: rule.limit,
+    frame: last.frame,
+    first: sent.size,
+    last: sent.size,
+    pairs: 1,
+    worst: value,
+  }
+
+  worst = if is_worse(rule.limit, value, run.worst) { value } else { run.worst }
+  Run { ..run, last: sent.size, pairs: run.pairs + 1, worst }
+}
+
+// An unused pair neither breaks a limit nor is within it.
+pub spec fn breaks(rule: Rule, sent: Sent) -> Bool {
+  value_for(rule.limit, sent) is some(value) and is_worse(rule.limit, value, rule.bound.units)
+}
+
+spec fn is_within(rule: Rule, sent: Sent) -> Bool {
+  sent.pair is not none and not breaks(rule, sent)
+}
+
+spec fn value_for(limit: Limit, sent: Sent) -> Int? {
+  pair = try sent.pair
+  match limit {
+    :humidity_min | :humidity_max => 10 * pair.humidity.units
+    :temperature_min | :temperature_max => pair.temperature.units
+    :dew_margin_min => (try pair.dew_margin).units
+  }
+}
+
+spec fn is_worse(limit: Limit, value: Int, other: Int) -> Bool {
+  if limit is :humidity_max | :temperature_max { value > other } else { value < other }
+}
+
+// Whether a run's figures come from just the used pairs that it spans, which all break the rule.
+spec fn is_true_to(rule: Rule, sent: [Sent], run: Run) -> Bool {
+  run.limit == rule.limit
+    and 1 <= run.first <= run.last <= sent.size
+    and breaks(rule, sent[run.first - 1])
+    and breaks(rule, sent[run.last - 1])
+    and run.frame == sent[run.first - 1].frame
+    and run.pairs == sent[run.first - 1..run.last].count(one => one.pair is not none)
+    and run.pairs >= 1
+    and (every at in run.first - 1..run.last { not is_within(rule, sent[at]) })
+    and (any at in run.first - 1..run.last { value_for(rule.limit, sent[at]) == run.worst })
+    and every at in run.first - 1..run.last {
+      if value_for(rule.limit, sent[at]) is some(value) {
+        not is_worse(rule.limit, value, run.worst)
+      }
+    }
+}
+
+pub proof fn runs_are_true(rule: Rule, sent: [Sent]) {
+  claim every run in runs_in(rule, sent) { is_true_to(rule, sent, run) }
+
+  open_run_is_true(rule, sent)
+  ended_runs_are_true(rule, sent)
+}
+
+// With no grace, a used pair is in exactly one excursion if it breaks the rule, and else in none.
+pub proof fn pair_counts_once(rule: Rule, sent: [Sent], at: Int) {
+  require 0 <= at < sent.size and sent[at].pair is not none
+  claim past_grace(runs_in(rule, sent), 0).count(run => run.first <= at + 1 <= run.last)
+    == Int(breaks(rule, sent[at]))
+
+  runs_are_true(rule, sent)
+  prove past_grace(runs_in(rule, sent), 0) == runs_in(rule, sent)
+  spanned_once(rule, sent, at)
 }

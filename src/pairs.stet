@@ -10,6 +10,16 @@ pub data Pair { humidity: Humidity, temperature: Temperature, dew_margin: Celsiu
 
 // Rounds and clamps two readings. Returns none if the pair is unused.
 pub fn used_pair(humidity_reading: F32, temperature_reading: F32) -> Pair? {
+  claim terminates
+  claim (result is none)
+    == (readings.humidity(humidity_reading) is none
+      or readings.temperature(temperature_reading) is none)
+  claim if result is some(pair) {
+    readings.humidity(humidity_reading) == pair.humidity
+      and readings.temperature(temperature_reading) == pair.temperature
+      and (pair.dew_margin is none) == (pair.humidity == 0)
+  }
+
   humidity = try readings.humidity(humidity_reading)
   temperature = try readings.temperature(temperature_reading)
   dew_point = air.dew_point(air.vapor_pressure(humidity, temperature), temperature)

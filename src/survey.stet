@@ -1,5 +1,6 @@
 // Goes through a capture's frames. It keeps each zone's totals, and lists what it can't use.
-import ./checks { Checks, Plan }
+import ./checks { Checks, Plan, has_unused, sent_in }
+import ./excursions { Sent }
 import ./frames { Rejection }
 import ./readings { humidity, temperature }
 import ./slip { Cut, Flaw }
@@ -24,6 +25,7 @@ pub type Survey {
 }
   claim @frame_count == @seen.size
   claim are_totals_of(@zones, @seen)
+  claim if @checks is some(checks) { are_checks_of(checks, @seen) }
 
 pub fn Survey.new(plan: Plan? = none) -> Survey {
   Survey { checks: plan.map(given => Checks(given)) }
@@ -68,6 +70,16 @@ pub fn Survey.add_frame(edit self, bytes: [u8], flaw: Flaw?, edit problems: List
     }
   }
 
+  // The checks keep their plan, and know of just the zones that something was listed under.
+  claim (@checks is none) == (old @checks is none)
+  claim if @checks is some(checks) and old @checks is some(before) {
+    identical(checks.plan, before.plan) and every zone: u16 {
+      checks.listed.has(zone)
+        == (before.listed.has(zone)
+          or (problems.size > (old problems).size and bytes.le16(0) == zone))
+    }
+  }
+
   @frame_count += 1
   @seen = proof_only(@seen + [Cut { bytes, flaw }])
   if flaw is some(found) {
@@ -105,11 +117,14 @@ fn add_pairs(
     entries(old problems) + bad_readings(frame, zone, readings, readings.size),
   )
   claim is_kept(old problems, problems)
+  claim (problems.size > (old problems).size) == has_unused(readings, readings.size / 2)
   claim every index in 0..readings.size {
     is_usable(readings, index) or is_listed(problems, frame, zone, index)
   }
 
   for pair in 0..readings.size / 2 {
+    invariant (problems.size > (old problems).size) == has_unused(readings, pair)
+
     if zone_totals.add(readings[2 * pair], readings[2 * pair + 1]) { continue }
     for index in 2 * pair..2 * pair + 2 {
       if not is_usable(readings, index) {
@@ -144,6 +159,23 @@ spec fn zone_sums(cuts: [Cut], zone: u16) -> Sums {
   if not is_sound_for(last, zone) { return earlier }
   sent = frames.readings_in(last.bytes[4..])
   with_pairs(earlier, sent, sent.size / 2)
+}
+
+// Whether just the zones that are named or have a sound frame are checked, each on its own pairs.
+pub spec fn are_checks_of(checks: Checks, cuts: [Cut]) -> Bool {
+  every zone: u16 {
+    checks.watches.has(zone)
+        == (checks.plan.limits.named.has(zone) or cuts.any(cut => is_sound_for(cut, zone)))
+      and checks.sent_by(zone) == zone_pairs(cuts, zone)
+  }
+}
+
+spec fn zone_pairs(cuts: [Cut], zone: u16) -> [Sent] {
+  last = cuts.last() else return []
+  earlier = zone_pairs(cuts[..cuts.size - 1], zone)
+  if not is_sound_for(last, zone) { return earlier }
+  sent = frames.readings_in(last.bytes[4..])
+  earlier + sent_in(cuts.size, sent, sent.size / 2)
 }
 
 // A Problem, for claims.

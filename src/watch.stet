@@ -1,6 +1,6 @@
 // Follows one zone's pairs, for their lows and highs and for the excursions from each of its
 // limits.
-import ./excursions { Excursion, Grace, Tracker }
+import ./excursions { Excursion, Grace, Sent, Tracker, past_grace, runs_in }
 import ./limits { Rule }
 import ./pairs { Pair }
 import ./readings { Celsius, Humidity, Temperature }
@@ -17,15 +17,29 @@ pub data Extremes {
 
 pub type Watch {
   pub readonly extremes: Extremes? = none,  // It's none until a pair is used.
-  pub readonly trackers: List<Tracker>,     // There's one for each of the zone's rules, in order.
+  pub readonly trackers: List<Tracker>,  // There's one for each of the zone's rules, in order.
+  pub readonly sent: ProofOnly<List<Sent>> = proof_only([]),  // Every pair so far.
 }
+  claim every tracker in @trackers { tracker.sent == @sent }
+  claim are_extremes_of(@extremes, @sent)
 
 pub fn Watch.new(rules: [Rule], grace: Grace, keeps_list: Bool) -> Watch {
+  claim result.follows(rules, grace, keeps_list) and result.sent.size == 0
+
   Watch { trackers: rules.map(rule => Tracker(rule, grace, keeps_list)) }
 }
 
 // Takes the zone's next pair, which is none if it's unused.
 pub fn Watch.add(edit self, frame: Int, pair: Pair?) {
+  claim @sent == old @sent + [Sent { frame, pair }]
+  claim if pair is none { @extremes == old @extremes }
+  claim @trackers.size == (old @trackers).size
+  claim every at, tracker in @trackers {
+    was = (old @trackers)[at]
+    tracker.rule == was.rule and tracker.grace == was.grace and tracker.keeps_list == was.keeps_list
+  }
+
+  @sent = proof_only(@sent + [Sent { frame, pair }])
   if pair is some(used) { @extremes = widened(@extremes, used) }
   for edit tracker in @trackers { tracker.add(frame, pair) }
 }
@@ -53,13 +67,52 @@ fn widened(extremes: Extremes?, pair: Pair) -> Extremes {
 
 // Returns none if the zone has no limit.
 pub fn Watch.excursion_count(self) -> Int? {
+  claim (result is none) == @trackers.is_empty()
+  claim if result is some(count) {
+    count == @trackers.sum(tracker => past_grace(runs_in(tracker.rule, @sent), tracker.grace).size)
+  }
+
   if @trackers.is_empty() { return none }
-  @trackers.sum(tracker => tracker.count())
+  var count = 0
+  for tracker in @trackers {
+    count = count.checked_add(tracker.count()) else panic("no capture has that many pairs")
+  }
+
+  count
 }
 
 // The sort is stable, so those that begin together stay in the order of the file's columns.
 pub fn Watch.excursions(self) -> List<Excursion> {
+  require @trackers.all(tracker => tracker.keeps_list)
+
   var all = @trackers.flat_map(tracker => tracker.list())
   all.sort_by_int(excursion => excursion.first)
   all
+}
+
+pub spec fn Watch.follows(self, rules: [Rule], grace: Int, keeps_list: Bool) -> Bool {
+  @trackers.size == rules.size and every at, tracker in @trackers {
+    tracker.rule == rules[at] and tracker.grace == grace and tracker.keeps_list == keeps_list
+  }
+}
+
+// Whether each low and high is some used pair's, and no used pair goes beyond it.
+spec fn are_extremes_of(extremes: Extremes?, sent: [Sent]) -> Bool {
+  found = extremes else return every one in sent { one.pair is none }
+  (any one in sent { one.pair?.humidity == found.humidity_low })
+    and (any one in sent { one.pair?.humidity == found.humidity_high })
+    and (any one in sent { one.pair?.temperature == found.temperature_low })
+    and (any one in sent { one.pair?.temperature == found.temperature_high })
+    and (any one in sent { one.pair?.dew_margin == found.dew_margin_low })
+    and every one in sent {
+      if one.pair is some(pair) { is_inside(pair, found) }
+    }
+}
+
+spec fn is_inside(pair: Pair, extremes: Extremes) -> Bool {
+  extremes.humidity_low <= pair.humidity <= extremes.humidity_high
+    and extremes.temperature_low <= pair.temperature <= extremes.temperature_high
+    and if pair.dew_margin is some(margin) {
+      extremes.dew_margin_low is some(low) and low <= margin
+    }
 }
