@@ -87,8 +87,6 @@ pub fn dew_point(vapor: F64, temperature: Temperature) -> DewPoint? {
   }
 
   while low < high {
-    invariant lowest_dew_point.units <= low <= high <= temperature.units
-
     // The dew point is always between the two.
     invariant condenses_at(vapor, low)
       and (high == temperature.units or not condenses_at(vapor, high + 1))

@@ -205,7 +205,6 @@ pub proof fn runs_are_true(rule: Rule, sent: [Sent]) {
   claim every run in runs_in(rule, sent) { is_true_to(rule, sent, run) }
 
   open_run_is_true(rule, sent)
-  ended_runs_are_true(rule, sent)
 }
 
 // With no grace, a used pair is in exactly one excursion if it breaks the rule, and else in none.
@@ -214,7 +213,5 @@ pub proof fn pair_counts_once(rule: Rule, sent: [Sent], at: Int) {
   claim past_grace(runs_in(rule, sent), 0).count(run => run.first <= at + 1 <= run.last)
     == Int(breaks(rule, sent[at]))
 
-  runs_are_true(rule, sent)
-  prove past_grace(runs_in(rule, sent), 0) == runs_in(rule, sent)
   spanned_once(rule, sent, at)
 }

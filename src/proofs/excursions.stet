@@ -1,13 +1,5 @@
 part of excursions
 
-// A later pair changes nothing that a run already spans.
-proof fn stays_true(rule: Rule, sent: [Sent], run: Run) {
-  require sent.size > 0 and is_true_to(rule, sent[..sent.size - 1], run)
-  claim is_true_to(rule, sent, run)
-
-  prove sent[..sent.size - 1][run.first - 1..run.last] == sent[run.first - 1..run.last]
-}
-
 // Only unused pairs follow the open run.
 proof fn open_run_is_true(rule: Rule, sent: [Sent]) {
   claim if open_run(rule, sent) is some(run) {
@@ -18,10 +10,7 @@ proof fn open_run_is_true(rule: Rule, sent: [Sent]) {
     before = sent[..sent.size - 1]
     open_run_is_true(rule, before)
     if open_run(rule, before) is some(run) {
-      stays_true(rule, sent, run)
       prove sent[run.last..sent.size - 1].count(one => one.pair is not none) == 0
-      prove sent[run.first - 1..sent.size]
-        == sent[run.first - 1..run.last] + sent[run.last..sent.size - 1] + [sent[sent.size - 1]]
     }
   }
 }
@@ -33,9 +22,6 @@ proof fn ended_runs_are_true(rule: Rule, sent: [Sent]) {
     before = sent[..sent.size - 1]
     ended_runs_are_true(rule, before)
     open_run_is_true(rule, before)
-    prove every run in ended_runs(rule, sent) { is_true_to(rule, sent, run) } by {
-      stays_true(rule, sent, run)
-    }
   }
 }
 
