@@ -1,7 +1,8 @@
 # dewlog
 Reads a day's capture of binary frames from humidity sensors, and reports each zone's dew point and
 humidity ratio at the air pressure that you state. Readings and frames that can't be used are listed
-with their frame and zone, so that a failing sensor can be found.
+with their frame and zone, so that a failing sensor can be found. It can also check each zone against
+its limits, and list its excursions.
 
 ## Running it
 Build it with `stet build -o tmp/dewlog`. This makes a capture of two frames, and reads it:
@@ -23,7 +24,8 @@ Add `--csv` to get lines for a spreadsheet. Give `-` as the capture to read stan
 
 The results go to standard output, and the list of problems to standard error. The exit code is 0 if
 everything was used, 1 if something was listed, 2 if the options are wrong or the capture can't be
-read, and 3 if output was lost. It's 141 if the reader of the results goes away, as after `| head`.
+read, and 3 if output was lost. With limits, 4 replaces 0 or 1 if any zone's verdict is `fail` or
+`no_data`. It's 141 if the reader of the results goes away, as after `| head`.
 
 Each humidity is rounded to 0.1%, and each temperature to 0.01 °C. A humidity from -10 to 120 is
 then clamped to 0–100, since sound sensors overshoot. One outside that is listed and its pair is
@@ -32,11 +34,65 @@ left out, as is a temperature outside -80 to 100 °C.
 A row has the means of the pairs that were used. Its dew point and its humidity ratio (grams of
 water for each kilogram of dry air) come from the zone's mean vapor pressure, by Arden Buck's
 equation over liquid water. If that dew point, rounded to 0.01 °C, is above the mean temperature,
-the row shows the mean temperature in its place, and says `yes` in its last column
+the row shows the mean temperature in its place, and says `yes` under "dew point capped"
 (`dew_point_capped` in CSV). The ratio is left as it is. NOTES.md has the finer rules.
 
 A day of 250 zones at one pair a second is 21.6 million pairs. That takes about 0.3 s in frames of
 60 pairs, and 0.9 s in frames of one. The capture is read a piece at a time, so it can be any size.
+
+## Checking zones against limits
+A day's means can hide hours of damp. `--limits FILE` checks every used pair, as rounded and
+clamped, against a CSV file such as a spreadsheet saves:
+
+    zone,humidity_min,humidity_max,temperature_min,temperature_max,dew_margin_min
+    *,40,60,16,22,
+    3,,100,,25,1
+
+Each line is for one zone, or `*` for every zone without its own line. An empty cell is no limit,
+and isn't taken from `*`. Limits are plain decimals of up to two places, from -80 to 100 for
+temperature and otherwise from 0 to 100. A mistake in the file gives exit 2, and its line's number.
+
+A value that's equal to its limit is within it. A pair's dew margin is its temperature minus the dew
+point that a row of that pair alone would show. At 0% it has none, and is within that limit.
+
+An *excursion* is a run of a zone's used pairs that break the same limit. It goes on across frames,
+until a used pair is within that limit or the capture ends. Unused pairs and rejected frames neither
+end nor lengthen it. `--grace N` ignores excursions of N pairs or fewer, as when a door opens.
+
+Each zone that the file names has a row, even if it sent nothing, and rows gain these columns:
+
+    humidity_low,humidity_high,temperature_low,temperature_high,dew_margin_low,excursions,verdict
+
+The first five cover all used pairs, whatever the grace. A zone with no limit has no count of
+excursions and no verdict. For any other, the verdict is the first that applies:
+
+1. `fail`: it has an excursion.
+2. `no_data`: it has no used pair.
+3. `partial`: a reading or a rejected frame was listed under its number.
+4. `pass`.
+
+Name each zone that has to report, since `*` can't notice one that's silent. And check the count of
+used pairs, since a sensor that stops at noon can still pass.
+
+`--excursions` prints a row for each excursion, in place of the zones' rows. With the limits above,
+a zone that sends 50%, 82% and 65% at 20 °C gives:
+
+    zone         limit  frame  first  last  pairs  worst
+       7  humidity_max      1      2     3      2   82.0
+
+`frame` is where it began, `pairs` counts its used pairs, and `worst` is its value furthest beyond
+the limit. Rows go by zone, then `first`, then the file's order of columns. `--grace` and
+`--excursions` both need `--limits`.
+
+`first` and `last` place its first and last pairs, counting from 1 through all pairs of the zone's
+accepted frames, used or not. Frames carry no time, so to estimate one, multiply `first` - 1 by the
+time between the sensor's pairs, and add the time of its first pair. At one pair a second from
+midnight, 36001 is 10:00. The pairs of lost or rejected frames aren't counted, so each such frame
+makes every later estimate too early, by the time that it covered.
+
+With limits, a full day takes 3 to 5 s, and memory doesn't grow with the capture. `--excursions`
+holds the list until the end, at about 80 bytes a row. A day with 4 million excursions takes 4 to
+7 s. One in which every pair begins three has 65 million, and takes 20 to 35 s and 5 GB.
 
 ## The frames
 Every number is little-endian.
@@ -90,11 +146,30 @@ Frames have no checksum, so a flipped bit in a zone or a reading can go unnotice
 - A zone with a used pair lacks a dew point only if its humidities are all 0.
 - Working out those results never crashes, whatever the capture held.
 
+**From frames to excursions and verdicts**
+- Just the zones that the limits name, or that have an accepted frame, are checked. Each is checked
+  on every pair of its own accepted frames, once and in order, and on no others.
+- For each of a zone's limits, the excursions that are counted and kept are just the runs defined
+  above that outlast the grace, each with its frame, first and last places, pairs and worst value.
+- With no grace, a used pair is in exactly one excursion of each limit that it breaks, and in no
+  other.
+- Each low, high and worst value is a used pair's, and no used pair that it covers goes beyond it.
+  So an unused pair never affects one.
+- A zone's verdict is the first of the four that applies, and it has none if it has no limit. So it
+  passes only if it has a used pair, nothing was put on the list under it, and no excursion outlasted
+  the grace. With no grace, no used pair of a zone that passes is outside any of its limits.
+- The alarm behind exit 4 is raised exactly when some verdict is `fail` or `no_data`.
+
+Those take each zone's limits and each pair's dew margin as given. Finding them is only tested.
+
 ## What's only tested
-- The joins between those three parts: that each frame is passed on to be added up with its mark
+- The joins between those parts: that each frame is passed on to be added up with its mark
   (`hand_over` in src/slip.stet, and src/main.stet), and that the list and the results are then
   printed, for the stated pressure. A plain model checks the whole command, on captures with damaged
   counts, escapes and end bytes.
+- Reading the limits file and the grace, choosing between a zone's line and `*`, working out a pair's
+  dew margin from its dew point, and merging a zone's excursions into one list in order. The plain
+  model checks both reports in CSV, with generated limits.
 - Reading from standard input, whole or in pieces. It uses the same loop as a file.
 - That a read that fails partway gives no results.
 - The value that each half float decodes to, including which are NaN or infinite. Also which way it
