@@ -32,7 +32,8 @@ None.
 - A rejected frame is listed under the zone in its first two bytes, which may be damaged too. It's
   listed once, and its readings get no lines, even if they're NaN.
 - A zone has a row if any frame of its was accepted, or if the limits file names it. `*` names no
-  zone, so one that sent only rejected frames has no row or verdict by it. Rows are in order of zone.
+  zone, so one that sent only rejected frames has no row or verdict by it. Rows are in order of
+  zone.
 - Every used pair has the same weight in its zone's means, and halves round away from zero.
 - The temperature that a dew point came from is the row's mean temperature. A row is capped if the
   dew point of its mean vapor, rounded to 0.01 °C, is above that, and not if it's equal. A capped

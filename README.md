@@ -1,8 +1,8 @@
 # dewlog
 Reads a day's capture of binary frames from humidity sensors, and reports each zone's dew point and
 humidity ratio at the air pressure that you state. Readings and frames that can't be used are listed
-with their frame and zone, so that a failing sensor can be found. It can also check each zone against
-its limits, and list its excursions.
+with their frame and zone, so that a failing sensor can be found. It can also check each zone
+against its limits, and list its excursions.
 
 ## Running it
 Build it with `stet build -o tmp/dewlog`. This makes a capture of two frames, and reads it:
@@ -156,8 +156,9 @@ Frames have no checksum, so a flipped bit in a zone or a reading can go unnotice
 - Each low, high and worst value is a used pair's, and no used pair that it covers goes beyond it.
   So an unused pair never affects one.
 - A zone's verdict is the first of the four that applies, and it has none if it has no limit. So it
-  passes only if it has a used pair, nothing was put on the list under it, and no excursion outlasted
-  the grace. With no grace, no used pair of a zone that passes is outside any of its limits.
+  passes only if it has a used pair, nothing was put on the list under it, and no excursion
+  outlasted the grace. With no grace, no used pair of a zone that passes is outside any of its
+  limits.
 - The alarm behind exit 4 is raised exactly when some verdict is `fail` or `no_data`.
 
 Those take each zone's limits and each pair's dew margin as given. Finding them is only tested.
@@ -167,9 +168,9 @@ Those take each zone's limits and each pair's dew margin as given. Finding them 
   (`hand_over` in src/slip.stet, and src/main.stet), and that the list and the results are then
   printed, for the stated pressure. A plain model checks the whole command, on captures with damaged
   counts, escapes and end bytes.
-- Reading the limits file and the grace, choosing between a zone's line and `*`, working out a pair's
-  dew margin from its dew point, and merging a zone's excursions into one list in order. The plain
-  model checks both reports in CSV, with generated limits.
+- Reading the limits file and the grace, choosing between a zone's line and `*`, working out a
+  pair's dew margin from its dew point, and merging a zone's excursions into one list in order. The
+  plain model checks both reports in CSV, with generated limits.
 - Reading from standard input, whole or in pieces. It uses the same loop as a file.
 - That a read that fails partway gives no results.
 - The value that each half float decodes to, including which are NaN or infinite. Also which way it
