@@ -1,7 +1,10 @@
 # Notes
 
 ## Open questions about the spec
-None.
+- Should a dew margin go below 0 with `--frost`? Damp air below freezing, such as 85% or more at
+  -18 °C, has a frost point above its own temperature. The ticket doesn't name the cap, so rule 4
+  stands: the row shows the temperature and says `yes`, and the pair's margin is 0.00. So a
+  `dew_margin_min` of 0 passes though frost is forming, and any higher one catches it.
 
 ## Rules that must always hold
 1. A NaN or infinite reading is never used in any result.
@@ -20,6 +23,10 @@ None.
     no other.
 12. An unused pair never affects a low, a high or a worst value.
 13. Without `--excursions`, memory doesn't grow with the capture.
+14. `--frost` never changes a count of used, unused or clamped pairs, a humidity, a temperature, a
+    humidity ratio or the list of problems.
+15. A dew point above 0 °C is the same with `--frost` as without it.
+16. Without `--frost`, no answer is taken over ice.
 
 ## Other rules
 - A reading is bad if it's NaN or infinite, a humidity that rounds to outside -10 to 120%, or a
@@ -46,7 +53,11 @@ None.
 - A file that's still growing is read as far as it went when it was opened. If it shrinks, or a read
   fails, there are no results, though some problems may have been listed.
 - If the list of problems can't be written, there are no results either.
-- Below 0 °C, humidity and dew point are still over liquid water, and not over ice.
+- Humidities and vapor pressures are always over liquid water, even below 0 °C. So is a dew point,
+  unless `--frost` is given and the vapor pressure is below 6.1121 hPa. Then it's over ice, by
+  Buck's equation, whatever the air's temperature.
+- A row chooses between ice and water by its zone's mean vapor pressure, and a pair's dew margin by
+  that pair's own. A dew point over ice is rounded, capped and marked like any other.
 - A line of the limits file is blank if all its cells are empty, as in `,,,,,`, which is how a
   spreadsheet saves an empty row. Blank lines are skipped, even above the headings, but they count
   toward the `line N` of a message. Only the first wrong line is reported.
