@@ -6,15 +6,16 @@ must not panic
 // The range keeps out a pressure in pascals, kilopascals or inches of mercury.
 pub type AirPressure = F64 where 300.0 <= it <= 1200.0, "has to be a number from 300 to 1200 hPa"
 
-// Arden Buck's equation (1996) gives the saturation pressure over liquid water at t °C as
-// a × exp((b - t / d) × t / (c + t)).
-const buck_a = 6.1121
-const buck_b = 18.678
-const buck_c = 257.14
-const buck_d = 234.5
+// Arden Buck's equations (1996) give the saturation pressure over each surface at t °C as
+// a × exp((b - t / d) × t / (c + t)). That falls to 0 at -c, so any vapor at all has a dew point of
+// at least the last column.
+pub table Surface | a: F64 | b: F64 | c: F64 | d: F64 | lowest_dew_point: Celsius {
+  water           | 6.1121 | 18.678 | 257.14 | 234.5  | -257.13
+  ice             | 6.1115 | 23.036 | 279.82 | 333.7  | -279.81
+}
 
-// The equation falls to 0 at -c, so any vapor at all has a dew point of at least this.
-const lowest_dew_point: Celsius = -257.13
+// This much vapor has a dew point of 0 °C.
+const freezing_vapor = 6.1121
 
 // A thousand times the ratio of water's molar mass to dry air's.
 const grams_per_kilogram = 621.945
@@ -36,67 +37,76 @@ pub fn vapor_pressure(humidity: Humidity, temperature: Temperature) -> F64 {
   F64(humidity.units) * 0.001 * saturation_pressures[temperature.units - coldest.units]
 }
 
-fn saturation_pressure(temperature: Temperature) -> F64 { buck(F64(temperature)) }
+// Sensors give humidity over liquid water, even below freezing.
+fn saturation_pressure(temperature: Temperature) -> F64 { Surface.water.buck(F64(temperature)) }
 
-fn buck(t: F64) -> F64 { buck_a * ((buck_b - t / buck_d) * t / (buck_c + t)).exp() }
+fn Surface.buck(self, t: F64) -> F64 { @a * ((@b - t / @d) * t / (@c + t)).exp() }
 
 // Whether this much vapor has a dew point that rounds to this many hundredths of a degree, or more.
-fn condenses_at(vapor: F64, hundredths: Int) -> Bool {
-  buck((F64(hundredths) - 0.5) / 100.0) <= vapor
+fn Surface.condenses_at(self, vapor: F64, hundredths: Int) -> Bool {
+  @buck((F64(hundredths) - 0.5) / 100.0) <= vapor
 }
 
 // Solves Buck's equation for the dew point, in hundredths of a degree. This is only where the
 // search starts, so an error here would cost time but change no result.
-fn estimated_dew_point(vapor: F64) -> F64 {
-  log = (vapor / buck_a).ln()
-  slope = buck_b - log
-  (50.0 * buck_d * (slope - (slope * slope - 4.0 * buck_c / buck_d * log).sqrt())).round()
+fn Surface.estimated_dew_point(self, vapor: F64) -> F64 {
+  log = (vapor / @a).ln()
+  slope = @b - log
+  (50.0 * @d * (slope - (slope * slope - 4.0 * @c / @d * log).sqrt())).round()
 }
 
 // It's capped if the vapor's own dew point is above the air's temperature, which is given instead.
 pub data DewPoint { celsius: Celsius, is_capped: Bool }
 
 // Returns none for perfectly dry air, which has no dew point. `vapor` is a result of
-// `vapor_pressure`, or a mean of them.
-pub fn dew_point(vapor: F64, temperature: Temperature) -> DewPoint? {
+// `vapor_pressure`, or a mean of them. A dew point below freezing is taken over `cold_surface`,
+// whatever the air's temperature, and any other over water.
+pub fn dew_point(vapor: F64, temperature: Temperature, cold_surface: Surface) -> DewPoint? {
+  proved require vapor >= 0.0
+
+  surface: Surface = if vapor < freezing_vapor { cold_surface } else { :water }
+  surface.dew_point(vapor, temperature)
+}
+
+fn Surface.dew_point(self, vapor: F64, temperature: Temperature) -> DewPoint? {
   proved require vapor >= 0.0
   claim terminates
   claim (result is none) == (vapor == 0.0)
-  claim if result is some(dew) { lowest_dew_point <= dew.celsius <= temperature }
+  claim if result is some(dew) { @lowest_dew_point <= dew.celsius <= temperature }
   claim if result is some(dew) {
-    condenses_at(vapor, dew.celsius.units)
-      and (dew.celsius == temperature or not condenses_at(vapor, dew.celsius.units + 1))
+    @condenses_at(vapor, dew.celsius.units)
+      and (dew.celsius == temperature or not @condenses_at(vapor, dew.celsius.units + 1))
   }
 
   // It's marked exactly when it's lower than the vapor's own, and only the cap ever makes it so.
-  claim if result is some(dew) { dew.is_capped == condenses_at(vapor, dew.celsius.units + 1) }
+  claim if result is some(dew) { dew.is_capped == @condenses_at(vapor, dew.celsius.units + 1) }
   claim if result is some(dew) and dew.is_capped { dew.celsius == temperature }
 
   if vapor == 0.0 { return none }
 
   // A mean of vapor pressures can be more than air at the mean temperature could hold, so the
   // search goes no higher than that.
-  var low = lowest_dew_point.units, high = temperature.units
+  var low = @lowest_dew_point.units, high = temperature.units
 
   // A dew margin needs this for every pair, and the estimate nearly always leaves nothing to
   // search.
-  estimate = estimated_dew_point(vapor).to_int_clamped(low, high)
-  if condenses_at(vapor, estimate) {
+  estimate = @estimated_dew_point(vapor).to_int_clamped(low, high)
+  if @condenses_at(vapor, estimate) {
     low = estimate
-    if not condenses_at(vapor, estimate + 1) { high = estimate }
+    if not @condenses_at(vapor, estimate + 1) { high = estimate }
   }
 
   while low < high {
     // The dew point is always between the two.
-    invariant condenses_at(vapor, low)
-      and (high == temperature.units or not condenses_at(vapor, high + 1))
+    invariant @condenses_at(vapor, low)
+      and (high == temperature.units or not @condenses_at(vapor, high + 1))
     decreases high - low
 
     middle = high - (high - low) / 2
-    if condenses_at(vapor, middle) { low = middle } else { high = middle - 1 }
+    if @condenses_at(vapor, middle) { low = middle } else { high = middle - 1 }
   }
 
-  is_capped = low == temperature.units and condenses_at(vapor, temperature.units + 1)
+  is_capped = low == temperature.units and @condenses_at(vapor, temperature.units + 1)
   DewPoint { celsius: Celsius.units(low), is_capped }
 }
 

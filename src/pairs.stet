@@ -22,7 +22,7 @@ pub fn used_pair(humidity_reading: F32, temperature_reading: F32) -> Pair? {
 
   humidity = try readings.humidity(humidity_reading)
   temperature = try readings.temperature(temperature_reading)
-  dew_point = air.dew_point(air.vapor_pressure(humidity, temperature), temperature)
+  dew_point = air.dew_point(air.vapor_pressure(humidity, temperature), temperature, :water)
   Pair { humidity, temperature, dew_margin: dew_point.map(dew => temperature - dew.celsius) }
 }
 

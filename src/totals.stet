@@ -74,7 +74,7 @@ pub fn Totals.climate(self, pressure: AirPressure) -> Climate? {
     vapor = @vapor / F64(@used)
     is_rounded_mean(climate.humidity.units, @humidity_tenths, @used)
       and is_rounded_mean(climate.temperature.units, @temperature_hundredths, @used)
-      and climate.dew_point == air.dew_point(vapor, climate.temperature)
+      and climate.dew_point == air.dew_point(vapor, climate.temperature, :water)
       and identical(climate.humidity_ratio, air.humidity_ratio(vapor, pressure))
   }
 
@@ -85,7 +85,7 @@ pub fn Totals.climate(self, pressure: AirPressure) -> Climate? {
   Climate {
     humidity: mean_humidity,
     temperature: mean_temperature,
-    dew_point: air.dew_point(mean_vapor, mean_temperature),
+    dew_point: air.dew_point(mean_vapor, mean_temperature, :water),
     humidity_ratio: air.humidity_ratio(mean_vapor, pressure),
   }
 }
