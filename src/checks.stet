@@ -1,13 +1,15 @@
 // Checks every zone against its limits, and gives each its verdict.
+import ./air { Surface }
 import ./excursions { Grace, Sent, breaks, runs_in }
 import ./limits { Limits }
 import ./pairs { used_pair }
+import ./readings { humidity, temperature }
 import ./watch { Watch }
 
 must only panic explicitly
 
 // What the operator asked for. The list of excursions is only kept if it's going to be printed.
-pub data Plan { limits: Limits, grace: Grace, keeps_list: Bool }
+pub data Plan { limits: Limits, grace: Grace, keeps_list: Bool, cold_surface: Surface }
 
 pub table Verdict | word: Str | is_alarm: Bool {
   failed          | "fail"    | true
@@ -41,7 +43,8 @@ fn Plan.new_watch(self, zone: u16) -> Watch { Watch(@limits.rules_for(zone), @gr
 // Humidities and temperatures alternate in `readings`.
 pub fn Checks.add_accepted(edit self, frame: Int, zone: u16, readings: [F32]) {
   claim identical(@plan, old @plan) and @watches.has(zone)
-  claim @sent_by(zone) == (old self).sent_by(zone) + sent_in(frame, readings, readings.size / 2)
+  claim @sent_by(zone)
+    == (old self).sent_by(zone) + sent_in(frame, readings, readings.size / 2, @plan.cold_surface)
   claim every other: u16 {
     other == zone or identical(@watches.get(other), (old @watches).get(other))
   }
@@ -53,7 +56,7 @@ pub fn Checks.add_accepted(edit self, frame: Int, zone: u16, readings: [F32]) {
 
   edit zone_watch = @watches.get_or_insert_by(zone, () => @plan.new_watch(zone))
   for at in 0..readings.size / 2 {
-    pair = used_pair(readings[2 * at], readings[2 * at + 1])
+    pair = used_pair(readings[2 * at], readings[2 * at + 1], @plan.cold_surface)
     if pair is none { _ = @listed.add(zone) }
     zone_watch.add(frame, pair)
   }
@@ -116,17 +119,19 @@ pub spec fn Checks.sent_by(self, zone: u16) -> [Sent] {
 }
 
 // The first `count` pairs of a frame's readings.
-pub spec fn sent_in(frame: Int, readings: [F32], count: Int) -> [Sent] {
+pub spec fn sent_in(frame: Int, readings: [F32], count: Int, cold_surface: Surface) -> [Sent] {
   require 0 <= 2 * count <= readings.size
   decreases count
 
   if count == 0 { return [] }
-  pair = used_pair(readings[2 * count - 2], readings[2 * count - 1])
-  sent_in(frame, readings, count - 1) + [Sent { frame, pair }]
+  pair = used_pair(readings[2 * count - 2], readings[2 * count - 1], cold_surface)
+  sent_in(frame, readings, count - 1, cold_surface) + [Sent { frame, pair }]
 }
 
 pub spec fn has_unused(readings: [F32], count: Int) -> Bool {
   require 0 <= 2 * count <= readings.size
 
-  any at in 0..count { used_pair(readings[2 * at], readings[2 * at + 1]) is none }
+  any at in 0..count {
+    humidity(readings[2 * at]) is none or temperature(readings[2 * at + 1]) is none
+  }
 }

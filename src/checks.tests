@@ -4,7 +4,12 @@ import ./limits { Rule }
 fn sample_checks(grace: Grace) -> Checks {
   rules: List<Rule> = [Rule { limit: :humidity_max, bound: 60 }]
   named = Map.of_pairs([(u16(1), List<Rule>()), (u16(2), rules)])
-  Checks(Plan { limits: Limits { named, others: rules }, grace, keeps_list: false })
+  Checks(Plan {
+    limits: Limits { named, others: rules },
+    grace,
+    keeps_list: false,
+    cold_surface: :water,
+  })
 }
 
 // Gives the zone one frame of humidities at 20 °C, after a rejected frame if `is_rejected` is set.

@@ -3,7 +3,7 @@ import cli
 import io
 import system
 import unix { Stderr }
-import ./air { AirPressure }
+import ./air { AirPressure, Surface }
 import ./checks { Plan }
 import ./excursion_list
 import ./excursions { Grace }
@@ -19,6 +19,7 @@ data Options {
   capture: cli.FileOrDash,  // the capture file, or - for standard input
   pressure: AirPressure,    // the air pressure, from 300 to 1200 hPa, such as 1013.25
   csv: Bool,                // print lines for a spreadsheet instead of a table
+  frost: Bool,              // take a dew point below 0 °C over ice, as for a cold vault
   limits: cli.File?,        // check each zone against the limits in this CSV file
   grace: Grace?,            // ignore excursions of N pairs or fewer (0 if it's left out)
   excursions: Bool,         // list each excursion instead of the zones' rows
@@ -33,6 +34,10 @@ Options is cli.Cli {
   grace as "--grace N"
 }
 
+fn Options.cold_surface(self) -> Surface {
+  if @frost { :ice } else { :water }
+}
+
 type Failure = wrong_limits(Text) | read_failed(Text) | write_failed(Text)
 
 // Returns none if no limits were given.
@@ -43,7 +48,12 @@ fn read_plan(options: Options) -> Plan? {
     fail Failure.wrong_limits("line {wrong.number}: {wrong.reason}")
   }
 
-  Plan { limits: given, grace: options.grace else 0, keeps_list: options.excursions }
+  Plan {
+    limits: given,
+    grace: options.grace else 0,
+    keeps_list: options.excursions,
+    cold_surface: options.cold_surface(),
+  }
 }
 
 // Returns whether all of the capture could be used.
@@ -106,9 +116,9 @@ fn print_results(options: Options, results: Survey) {
         excursion_list.write_table(checked, add)
       }
     } else if options.csv {
-      add(report.as_csv(results.zones, options.pressure, results.checks))
+      add(report.as_csv(results.zones, options.pressure, options.cold_surface(), results.checks))
     } else {
-      add(report.as_table(results.zones, options.pressure, results.checks))
+      add(report.as_table(results.zones, options.pressure, options.cold_surface(), results.checks))
     }
   })
 }

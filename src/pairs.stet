@@ -1,5 +1,5 @@
 // What's checked of a used pair of readings.
-import ./air
+import ./air { Surface }
 import ./limits { Level, Measure }
 import ./readings { Celsius, Humidity, Temperature }
 
@@ -9,7 +9,7 @@ must not panic
 pub data Pair { humidity: Humidity, temperature: Temperature, dew_margin: Celsius? }
 
 // Rounds and clamps two readings. Returns none if the pair is unused.
-pub fn used_pair(humidity_reading: F32, temperature_reading: F32) -> Pair? {
+pub fn used_pair(humidity_reading: F32, temperature_reading: F32, cold_surface: Surface) -> Pair? {
   claim terminates
   claim (result is none)
     == (readings.humidity(humidity_reading) is none
@@ -22,7 +22,7 @@ pub fn used_pair(humidity_reading: F32, temperature_reading: F32) -> Pair? {
 
   humidity = try readings.humidity(humidity_reading)
   temperature = try readings.temperature(temperature_reading)
-  dew_point = air.dew_point(air.vapor_pressure(humidity, temperature), temperature, :water)
+  dew_point = air.dew_point(air.vapor_pressure(humidity, temperature), temperature, cold_surface)
   Pair { humidity, temperature, dew_margin: dew_point.map(dew => temperature - dew.celsius) }
 }
 

@@ -1,7 +1,7 @@
 // Words the results and the problems.
 import csv
 import unicode
-import ./air { AirPressure }
+import ./air { AirPressure, Surface }
 import ./checks { Checks }
 import ./frames { Rejection }
 import ./readings { coldest, dampest, driest, hottest }
@@ -35,26 +35,36 @@ table CheckColumn  | heading: Str | unit: Str {
   verdict          | "verdict"    | ""
 }
 
-pub fn as_table(zones: Map<u16, Totals>, pressure: AirPressure, checks: Checks? = none) -> Text {
+pub fn as_table(
+  zones: Map<u16, Totals>,
+  pressure: AirPressure,
+  cold_surface: Surface,
+  checks: Checks? = none,
+) -> Text {
   more = check_columns(checks)
   headings: List<List<Text>> = [
     Column.all.map(column => Text(column.heading)) + more.map(column => Text(column.heading)),
     Column.all.map(column => Text(column.unit)) + more.map(column => Text(column.unit)),
   ]
   unicode.format_table(
-    headings + rows(zones, pressure, checks, missing: "-"),
+    headings + rows(zones, pressure, cold_surface, checks, missing: "-"),
     headings[0].map(_ => unicode.Align.right),
   )
 }
 
-pub fn as_csv(zones: Map<u16, Totals>, pressure: AirPressure, checks: Checks? = none) -> Text {
+pub fn as_csv(
+  zones: Map<u16, Totals>,
+  pressure: AirPressure,
+  cold_surface: Surface,
+  checks: Checks? = none,
+) -> Text {
   // Every cell is a number or a name of ours, so none can be taken for a formula.
   var writer = csv.Writer.for_programs(',', :lf)
   writer.write_row(
     Column.all.map(column => Text(column.csv_name))
       + check_columns(checks).map(column => Text(column.name))
   )
-  for row in rows(zones, pressure, checks, missing: "") { writer.write_row(row) }
+  for row in rows(zones, pressure, cold_surface, checks, missing: "") { writer.write_row(row) }
   writer.take_text()
 }
 
@@ -65,13 +75,14 @@ fn check_columns(checks: Checks?) -> List<CheckColumn> {
 fn rows(
   zones: Map<u16, Totals>,
   pressure: AirPressure,
+  cold_surface: Surface,
   checks: Checks?,
   missing: Str,
 ) -> List<List<Text>> {
   numbers = if checks is some(given) { given.watches.keys() } else { zones.keys() }
   numbers.sorted().map(zone => {
     sums = zones.get(zone) else Totals()  // A zone that the limits name may have sent nothing.
-    climate = sums.climate(pressure)
+    climate = sums.climate(pressure, cold_surface)
     var cells =
       Column.all.map(column => cell(column, zone, sums, climate, pressure) else Text(missing))
     if checks is some(given) {

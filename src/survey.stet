@@ -1,4 +1,5 @@
 // Goes through a capture's frames. It keeps each zone's totals, and lists what it can't use.
+import ./air { Surface }
 import ./checks { Checks, Plan, has_unused, sent_in }
 import ./excursions { Sent }
 import ./frames { Rejection }
@@ -166,16 +167,16 @@ pub spec fn are_checks_of(checks: Checks, cuts: [Cut]) -> Bool {
   every zone: u16 {
     checks.watches.has(zone)
         == (checks.plan.limits.named.has(zone) or cuts.any(cut => is_sound_for(cut, zone)))
-      and checks.sent_by(zone) == zone_pairs(cuts, zone)
+      and checks.sent_by(zone) == zone_pairs(cuts, zone, checks.plan.cold_surface)
   }
 }
 
-spec fn zone_pairs(cuts: [Cut], zone: u16) -> [Sent] {
+spec fn zone_pairs(cuts: [Cut], zone: u16, cold_surface: Surface) -> [Sent] {
   last = cuts.last() else return []
-  earlier = zone_pairs(cuts[..cuts.size - 1], zone)
+  earlier = zone_pairs(cuts[..cuts.size - 1], zone, cold_surface)
   if not is_sound_for(last, zone) { return earlier }
   sent = frames.readings_in(last.bytes[4..])
-  earlier + sent_in(cuts.size, sent, sent.size / 2)
+  earlier + sent_in(cuts.size, sent, sent.size / 2, cold_surface)
 }
 
 // A Problem, for claims.

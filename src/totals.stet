@@ -1,5 +1,5 @@
 // Adds up one zone's readings, and works out its results.
-import ./air { AirPressure, DewPoint }
+import ./air { AirPressure, DewPoint, Surface }
 import ./readings { Celsius, Humidity, Percent, Temperature, humidity, is_clamped, temperature }
 
 // The counts are of pairs, and the sums are over the pairs that were used.
@@ -61,7 +61,7 @@ pub fn Totals.add(edit self, humidity_reading: F32, temperature_reading: F32) ->
 }
 
 // Returns none if no pair was used.
-pub fn Totals.climate(self, pressure: AirPressure) -> Climate? {
+pub fn Totals.climate(self, pressure: AirPressure, cold_surface: Surface) -> Climate? {
   claim never panics
   claim (result is none) == (@used == 0)
   claim if result is some(climate) { (climate.dew_point is none) == (@humidity_tenths == 0) }
@@ -74,7 +74,7 @@ pub fn Totals.climate(self, pressure: AirPressure) -> Climate? {
     vapor = @vapor / F64(@used)
     is_rounded_mean(climate.humidity.units, @humidity_tenths, @used)
       and is_rounded_mean(climate.temperature.units, @temperature_hundredths, @used)
-      and climate.dew_point == air.dew_point(vapor, climate.temperature, :water)
+      and climate.dew_point == air.dew_point(vapor, climate.temperature, cold_surface)
       and identical(climate.humidity_ratio, air.humidity_ratio(vapor, pressure))
   }
 
@@ -85,7 +85,7 @@ pub fn Totals.climate(self, pressure: AirPressure) -> Climate? {
   Climate {
     humidity: mean_humidity,
     temperature: mean_temperature,
-    dew_point: air.dew_point(mean_vapor, mean_temperature, :water),
+    dew_point: air.dew_point(mean_vapor, mean_temperature, cold_surface),
     humidity_ratio: air.humidity_ratio(mean_vapor, pressure),
   }
 }

@@ -5,7 +5,7 @@ fn totals_of(pairs: [(F32, F32)]) -> Totals {
 }
 
 fn climate_of(pairs: [(F32, F32)]) -> Climate {
-  totals_of(pairs).climate(1013.25) else panic("a pair should have been used")
+  totals_of(pairs).climate(1013.25, :water) else panic("a pair should have been used")
 }
 
 test "a warm day and a cool night" {
@@ -55,13 +55,17 @@ test "one bad reading leaves out its whole pair" {
     (6000.0, 20.0),
     (-40.0, 20.0),
   ]
-  expect totals_of(bad).climate(1013.25) is none
+  expect totals_of(bad).climate(1013.25, :water) is none
   expect totals_of(bad).unused == 6 and totals_of(bad).clamped == 0
   expect climate_of(bad + [(50.0, 20.0)]) == climate_of([(50.0, 20.0)])
 }
 
-test "any readings give results that make sense" (pairs: List<(F32, F32)>, pressure: AirPressure) {
-  climate = totals_of(pairs).climate(pressure) else return
+test "any readings give results that make sense" (
+  pairs: List<(F32, F32)>,
+  pressure: AirPressure,
+  cold_surface: Surface,
+) {
+  climate = totals_of(pairs).climate(pressure, cold_surface) else return
   if climate.dew_point is some(dew) { expect -273.15 < dew.celsius <= climate.temperature }
   if climate.humidity_ratio is some(ratio) { expect ratio.is_finite() and ratio >= 0.0 }
 }

@@ -2,7 +2,7 @@ import ./pairs { used_pair }
 
 fn watch_of(rules: [Rule], grace: Grace, sent: [(F32, F32)]) -> Watch {
   var watch = Watch(rules, grace, true)
-  for (humidity, temperature) in sent { watch.add(1, used_pair(humidity, temperature)) }
+  for (humidity, temperature) in sent { watch.add(1, used_pair(humidity, temperature, :water)) }
   watch
 }
 
