@@ -4,10 +4,11 @@ import server/scenarios { CommandResult, run_command, start_command, write_file 
 import ./captures { capture_of }
 import ./main
 
-// Most bit patterns are absurd as readings, so the first case keeps to the range of real ones,
+// Most bit patterns are absurd as readings, so the first two cases keep to the range of real ones,
 // and the next two are a few half floats either side of a humidity's limits.
 type Reading =
   | ordinary(Sixteenths)
+  | cold(u8)
   | near_driest(Steps)
   | near_dampest(Steps)
   | any_bits(u16)
@@ -24,6 +25,7 @@ data Sent { zone: Zone, pairs: List<(Reading, Reading)>, damage: Damage }
 fn half_of(reading: Reading) -> F16 {
   match reading {
     :ordinary(sixteenths) => F16.from_f64(F64(sixteenths) / 16.0)
+    :cold(quarters) => F16.from_f64(F64(quarters) / -4.0)
     :near_driest(steps) => F16.from_f64(-10.0 + F64(steps) / 128.0)
     :near_dampest(steps) => F16.from_f64(120.0 + F64(steps) / 16.0)
     :any_bits(bits) => F16.from_bits(bits)
@@ -52,12 +54,15 @@ fn bytes_of(sent: Sent) -> List<u8> {
 
 fn saturation(t: F64) -> F64 { 6.1121 * ((18.678 - t / 234.5) * (t / (257.14 + t))).exp() }
 
+fn ice_saturation(t: F64) -> F64 { 6.1115 * ((23.036 - t / 333.7) * t / (279.82 + t)).exp() }
+
 // Searches for the temperature at which this much vapor saturates the air.
-fn dew_point(vapor: F64) -> F64 {
+fn dew_point(vapor: F64, frost: Bool) -> F64 {
   var low = -200.0, high = 200.0
   for _ in 0..50 {
     middle = (low + high) / 2.0
-    if saturation(middle) < vapor { low = middle } else { high = middle }
+    held = if frost and vapor < 6.1121 { ice_saturation(middle) } else { saturation(middle) }
+    if held < vapor { low = middle } else { high = middle }
   }
 
   low
@@ -69,7 +74,7 @@ fn shows(cell: Str, exact: F64, step: F64) -> Bool {
 }
 
 // Checks a row's results against the humidities and temperatures that should have been used.
-fn check_results(cells: [Str], used: [(F64, F64)]) {
+fn check_results(cells: [Str], used: [(F64, F64)], frost: Bool) {
   if used.is_empty() {
     expect cells == ["", "", "", "", "900", ""]
     return
@@ -83,7 +88,7 @@ fn check_results(cells: [Str], used: [(F64, F64)]) {
   expect if vapor == 0.0 {
     cells[2] == ""
   } else {
-    shows(cells[2], min(dew_point(vapor), temperature), 0.01)
+    shows(cells[2], min(dew_point(vapor, frost), temperature), 0.01)
   }
 
   expect if vapor >= 900.0 {
@@ -94,12 +99,17 @@ fn check_results(cells: [Str], used: [(F64, F64)]) {
 
   // The row's own temperature is the one to compare with, and it was checked above.
   shown_temperature = cells[1].to_float() else panic("it's a number")
-  is_capped = (dew_point(vapor) * 100.0).round() > (shown_temperature * 100.0).round()
+  is_capped = (dew_point(vapor, frost) * 100.0).round() > (shown_temperature * 100.0).round()
   expect cells[4..] == ["900", if vapor == 0.0 { "" } else if is_capped { "yes" } else { "no" }]
 }
 
 // What the command should make of the frames so far. `listed` has the start of each problem's line.
-type Model { frame_count: Int = 0, zones: Map<u16, ZoneModel> = Map(), listed: List<Text> = [] }
+type Model {
+  frost: Bool,
+  frame_count: Int = 0,
+  zones: Map<u16, ZoneModel> = Map(),
+  listed: List<Text> = [],
+}
 
 data ZoneModel {
   used: List<(F64, F64)> = [],
@@ -111,12 +121,12 @@ data ZoneModel {
 // A used pair. It has a value in hundredths for each column of limits.
 data Point { frame: Int, place: Int, values: List<Int?> }
 
-fn values_of(h: F64, t: F64) -> List<Int?> {
+fn values_of(h: F64, t: F64, frost: Bool) -> List<Int?> {
   (humidity, temperature) = (hundredths(h), hundredths(t))
   margin: Int? = if h == 0.0 {
     none
   } else {
-    temperature - min(hundredths(dew_point(h / 100.0 * saturation(t))), temperature)
+    temperature - min(hundredths(dew_point(h / 100.0 * saturation(t), frost)), temperature)
   }
 
   [humidity, humidity, temperature, temperature, margin]
@@ -145,7 +155,7 @@ fn Model.accept(edit self, zone: u16, pairs: [(F16, F16)]) {
     if -10.0 <= h <= 120.0 and -80.0 <= t <= 100.0 {
       sums.used.push((h.clamp(0.0, 100.0), t))
       sums.clamped += Int(h < 0.0 or h > 100.0)
-      values = values_of(h.clamp(0.0, 100.0), t)
+      values = values_of(h.clamp(0.0, 100.0), t, @frost)
       sums.points.push(Point { frame: @frame_count, place: sums.used.size + sums.unused, values })
     } else {
       sums.unused += 1
@@ -163,8 +173,9 @@ fn words_for(reading: F16, unit: Str) -> Text {
 }
 
 // Reads a capture a byte at a time, as README.md describes it.
-fn model_of(capture: [u8]) -> Model {
-  var model = Model {}, frame = List<u8>(), has_begun = false, is_escaped = false, is_broken = false
+fn model_of(capture: [u8], frost: Bool = false) -> Model {
+  var model = Model { frost }, frame = List<u8>()
+  var has_begun = false, is_escaped = false, is_broken = false
   for byte in capture {
     if byte == 0xc0 {
       if is_broken or is_escaped {
@@ -218,12 +229,16 @@ fn Model.check(self, result: CommandResult) {
   for index, zone in @zones.keys().sorted() {
     sums = @zones[zone]
     expect rows[1 + index].starts_with("{zone},{sums.used.size},{sums.unused},{sums.clamped},")
-    check_results(rows[1 + index].split(',').list()[4..], sums.used)
+    check_results(rows[1 + index].split(',').list()[4..], sums.used, @frost)
   }
 }
 
+fn Model.options(self) -> Str {
+  if @frost { "-p 900 --csv --frost" } else { "-p 900 --csv" }
+}
+
 test "the command agrees with a plain model" (capture: List<Sent>) with scenarios {
-  var model = Model {}
+  var model = Model { frost: each(false, true) }
   for sent in capture {
     if sent.damage is :intact | :also_intact {
       model.accept(sent.zone, sent.pairs.map(((h, t)) => (half_of(h), half_of(t))))
@@ -234,7 +249,7 @@ test "the command agrees with a plain model" (capture: List<Sent>) with scenario
 
   input = capture_of(capture.map(sent => bytes_of(sent)))
   scenarios.run(main.main, autostart: false, () => {
-    model.check(run_command("- -p 900 --csv", input: input))
+    model.check(run_command("- {model.options()}", input: input))
   })
 }
 
@@ -398,7 +413,7 @@ test "the command agrees with it on limits, in both reports" (
     wire_bytes(Sent { ..sent, damage: :intact }, :quiet)
   })
 
-  model = model_of(capture)
+  model = model_of(capture, each(false, true))
   grace = Int(grace_choice) % 4
   var file = "zone,{limit_names.join(",")}\n", zones = Set.of(model.zones.keys())
   if others is some(line) { file.add(limits_line("*", model.bounds_of(line))) }
@@ -410,7 +425,7 @@ test "the command agrees with it on limits, in both reports" (
   scenarios.run(main.main, autostart: false, () => {
     write_file("day", capture)
     write_file("limits", file)
-    plain = run_command("day -p 900 --csv")
+    plain = run_command("day {model.options()}")
     model.check(plain)
 
     var rows = List<Text>(), list = List<Text>(), exit_code = plain.exit_code
@@ -427,9 +442,41 @@ test "the command agrees with it on limits, in both reports" (
     }
 
     for (option, expected) in [("", rows), ("--excursions", list)] {
-      result = run_command("day -p 900 --csv --limits limits --grace {grace} {option}")
+      result = run_command("day {model.options()} --limits limits --grace {grace} {option}")
       expect result.exit_code == exit_code and result.stderr == plain.stderr
       expect result.stdout.lines()[1..].join("\n") == expected.join("\n")
     }
   })
 }
+
+// This compares the command with itself, so it shares no belief with the model.
+test "--frost changes only dew points below freezing, and never widens a margin" (
+  capture: List<Sent>,
+) with scenarios {
+  input = capture_of(capture.map(sent => bytes_of(sent)))
+  scenarios.run(main.main, autostart: false, () => {
+    write_file("limits", "zone,{limit_names.join(",")}\n*,,,,,3\n")
+    water = run_command("- -p 900 --csv --limits limits", input: input)
+    ice = run_command("- -p 900 --csv --limits limits --frost", input: input)
+    expect ice.stderr == water.stderr and ice.stdout.lines().size == water.stdout.lines().size
+    expect ice.exit_code == water.exit_code or ice.exit_code == 4
+
+    names = water.stdout.lines()[0].split(',').list()
+    for at, line in water.stdout.lines() {
+      before = line.split(',').list()
+      after = ice.stdout.lines()[at].split(',').list()
+      for column, name in names {
+        if after[column] == before[column] { continue }
+        match name {
+          "dew_point_c" | "dew_point_capped" =>
+            expect number(before[6]) < 0.0 and number(after[6]) <= 0.0
+          "dew_margin_low" => expect number(after[column]) < number(before[column])
+          "excursions" | "verdict" => expect after[16] == "fail"
+          else => panic("--frost changed {name}")
+        }
+      }
+    }
+  })
+}
+
+fn number(cell: Str) -> F64 { cell.to_float() else panic("it's a number") }
