@@ -95,3 +95,17 @@ with open("limits", "a") as file:
     file.writelines(f"{zone},40,,,,\n" for zone in reversed(range(65536)))
 rows, _ = run(b"", 4, "--limits", "limits")
 assert rows == [f"{zone},0,0,0,,,,,1013.25,,,,,,,0,no_data" for zone in range(65536)]
+
+# A day of 250 cold vaults. Each is near frost from half past every hour, for half a minute, but
+# never near dew.
+with open("limits", "w") as file:
+    file.write("zone,humidity_min,humidity_max,temperature_min,temperature_max,dew_margin_min\n")
+    file.write("*,,,-22,-16,3\n")
+steady = b"".join(frame(zone, [(40, -18)] * 60) for zone in range(250))
+damp = b"".join(frame(zone, [(70, -18)] * 30 + [(40, -18)] * 30) for zone in range(250))
+rows, problems = run((steady * 30 + damp + steady * 29) * 24, 4, "--limits", "limits", "--frost")
+assert rows == [
+    f"{zone},86400,0,0,40.3,-18.00,-25.54,0.368,1013.25,no,40.0,70.0,-18.00,-18.00,1.90,24,fail"
+    for zone in range(250)
+]
+assert problems == []
