@@ -40,10 +40,10 @@ pub fn vapor_pressure(humidity: Humidity, temperature: Temperature) -> F64 {
 // Sensors give humidity over liquid water, even below freezing.
 fn saturation_pressure(temperature: Temperature) -> F64 { Surface.water.buck(F64(temperature)) }
 
-fn Surface.buck(self, t: F64) -> F64 { @a * ((@b - t / @d) * t / (@c + t)).exp() }
+inline fn Surface.buck(self, t: F64) -> F64 { @a * ((@b - t / @d) * t / (@c + t)).exp() }
 
 // Whether this much vapor has a dew point that rounds to this many hundredths of a degree, or more.
-fn Surface.condenses_at(self, vapor: F64, hundredths: Int) -> Bool {
+inline fn Surface.condenses_at(self, vapor: F64, hundredths: Int) -> Bool {
   @buck((F64(hundredths) - 0.5) / 100.0) <= vapor
 }
 
@@ -63,12 +63,23 @@ pub data DewPoint { celsius: Celsius, is_capped: Bool }
 // whatever the air's temperature, and any other over water.
 pub fn dew_point(vapor: F64, temperature: Temperature, cold_surface: Surface) -> DewPoint? {
   proved require vapor >= 0.0
+  claim terminates
+  claim (result is none) == (vapor == 0.0)
+  claim if result is some(dew) { cold_surface.lowest_dew_point <= dew.celsius <= temperature }
+  claim if vapor < 6.1121 { result == cold_surface.dew_point(vapor, temperature) }
+  claim if vapor >= 6.1121 or cold_surface == :water {
+    result == Surface.water.dew_point(vapor, temperature)
+  }
 
-  surface: Surface = if vapor < freezing_vapor { cold_surface } else { :water }
-  surface.dew_point(vapor, temperature)
+  if cold_surface == :ice and vapor < freezing_vapor {
+    Surface.ice.dew_point(vapor, temperature)
+  } else {
+    Surface.water.dew_point(vapor, temperature)
+  }
 }
 
-fn Surface.dew_point(self, vapor: F64, temperature: Temperature) -> DewPoint? {
+// It's inline so that each surface's figures are constants, which saves time on every dew margin.
+inline fn Surface.dew_point(self, vapor: F64, temperature: Temperature) -> DewPoint? {
   proved require vapor >= 0.0
   claim terminates
   claim (result is none) == (vapor == 0.0)
@@ -108,6 +119,43 @@ fn Surface.dew_point(self, vapor: F64, temperature: Temperature) -> DewPoint? {
 
   is_capped = low == temperature.units and @condenses_at(vapor, temperature.units + 1)
   DewPoint { celsius: Celsius.units(low), is_capped }
+}
+
+// The build checks that neither equation gives `freezing_vapor` a dew point above 0 °C.
+const warm_hundredths: List<Int> = List.filled_by(hottest.units, i => i + 1)
+
+const is_freezing_vapor_sane: Bool = warm_hundredths.all(
+  hundredths => not Surface.water.condenses_at(freezing_vapor, hundredths)
+    and not Surface.ice.condenses_at(freezing_vapor, hundredths)
+)
+
+// If a dew point is above 0 °C over either surface, it's the same over the other, and so is its
+// mark.
+pub proof fn warm_dew_point_is_unchanged(
+  vapor: F64,
+  temperature: Temperature,
+  one: Surface,
+  other: Surface,
+) {
+  require vapor >= 0.0
+  claim if dew_point(vapor, temperature, one) is some(dew) and dew.celsius > 0 {
+    dew_point(vapor, temperature, other) == dew
+  }
+
+  if dew_point(vapor, temperature, one) is some(dew) and dew.celsius > 0 {
+    warm_dew_needs_more_vapor(one, vapor, dew.celsius.units)
+    warm_dew_needs_more_vapor(:water, vapor, dew.celsius.units)
+  }
+}
+
+proof fn warm_dew_needs_more_vapor(surface: Surface, vapor: F64, hundredths: Int) {
+  require 1 <= hundredths <= hottest.units
+  claim if surface.condenses_at(vapor, hundredths) { vapor > freezing_vapor }
+
+  prove is_freezing_vapor_sane
+  prove warm_hundredths[hundredths - 1] == hundredths
+  prove not Surface.water.condenses_at(freezing_vapor, hundredths)
+  prove not Surface.ice.condenses_at(freezing_vapor, hundredths)
 }
 
 // Returns the grams of water in the air for each kilogram of dry air, or none if the vapor alone

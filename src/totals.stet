@@ -90,6 +90,14 @@ pub fn Totals.climate(self, pressure: AirPressure, cold_surface: Surface) -> Cli
   }
 }
 
+// Of a zone's results, the surface can only change the dew point.
+pub proof fn only_dew_point_follows_surface(totals: Totals, pressure: AirPressure) {
+  claim identical(
+    totals.climate(pressure, :ice).map(climate => Climate { ..climate, dew_point: none }),
+    totals.climate(pressure, :water).map(climate => Climate { ..climate, dew_point: none }),
+  )
+}
+
 fn rounded_mean(sum: Int, count: Int) -> Int {
   require count > 0
   claim is_rounded_mean(result, sum, count)
