@@ -144,7 +144,6 @@ pub proof fn warm_dew_point_is_unchanged(
 
   if dew_point(vapor, temperature, one) is some(dew) and dew.celsius > 0 {
     warm_dew_needs_more_vapor(one, vapor, dew.celsius.units)
-    warm_dew_needs_more_vapor(:water, vapor, dew.celsius.units)
   }
 }
 

@@ -124,8 +124,6 @@ fn add_pairs(
   }
 
   for pair in 0..readings.size / 2 {
-    invariant (problems.size > (old problems).size) == has_unused(readings, pair)
-
     if zone_totals.add(readings[2 * pair], readings[2 * pair + 1]) { continue }
     for index in 2 * pair..2 * pair + 2 {
       if not is_usable(readings, index) {

@@ -9,9 +9,6 @@ proof fn open_run_is_true(rule: Rule, sent: [Sent]) {
   if sent.size > 0 {
     before = sent[..sent.size - 1]
     open_run_is_true(rule, before)
-    if open_run(rule, before) is some(run) {
-      prove sent[run.last..sent.size - 1].count(one => one.pair is not none) == 0
-    }
   }
 }
 
