@@ -33,12 +33,28 @@ left out, as is a temperature outside -80 to 100 °C.
 
 A row has the means of the pairs that were used. Its dew point and its humidity ratio (grams of
 water for each kilogram of dry air) come from the zone's mean vapor pressure, by Arden Buck's
-equation over liquid water. If that dew point, rounded to 0.01 °C, is above the mean temperature,
-the row shows the mean temperature in its place, and says `yes` under "dew point capped"
-(`dew_point_capped` in CSV). The ratio is left as it is. NOTES.md has the finer rules.
+equation over liquid water (but see `--frost` below). If that dew point, rounded to 0.01 °C, is
+above the mean temperature, the row shows the mean temperature in its place, and says `yes` under
+"dew point capped" (`dew_point_capped` in CSV). The ratio is left as it is. NOTES.md has the finer
+rules.
 
 A day of 250 zones at one pair a second is 21.6 million pairs. That takes about 0.3 s in frames of
 60 pairs, and 0.9 s in frames of one. The capture is read a piece at a time, so it can be any size.
+
+## Cold vaults
+Use `--frost` for a vault that's kept below freezing, or wherever what's stored may be colder than
+0 °C. What forms on it is then frost, which forms sooner than dew would. Air at -18 °C and 70% has a
+dew point of -22.14 °C over water, and so passes a dew margin of 3, but frost forms at -19.90 °C.
+
+With `--frost`, a dew point below freezing is taken over ice, by Buck's equation for ice, and shown
+in the same column. That's whenever the vapor pressure is below 6.1121 hPa, in every zone, even if
+the air is above freezing. Dew margins follow, and so do excursions, verdicts and the exit code.
+Humidities are still taken to be over liquid water, and all other results stay as they are. Nothing
+in the output says that `--frost` was given, so keep a note of it with a saved spreadsheet.
+
+A dew point over ice is capped like any other. In a cold vault that happens well short of 100%, from
+about 84% at -18 °C, and means that frost can form at the air's own temperature. The pair's dew
+margin is then 0.00 and never less, so set `dew_margin_min` above 0 to catch it.
 
 ## Checking zones against limits
 A day's means can hide hours of damp. `--limits FILE` checks every used pair, as rounded and
@@ -163,6 +179,15 @@ Frames have no checksum, so a flipped bit in a zone or a reading can go unnotice
 
 Those take each zone's limits and each pair's dew margin as given. Finding them is only tested.
 
+**With `--frost`**
+- All of the above holds with it and without it.
+- A dew point is taken over ice just when ice is asked for and the vapor pressure is below
+  6.1121 hPa, and otherwise over water. Passing the option on to the rows and the margins is only
+  tested, as are both formulas.
+- It never changes a count of used, unused or clamped pairs, a humidity, a temperature, a humidity
+  ratio or what's put on the list of problems.
+- A dew point above 0 °C is the same with it as without it, and so is its mark.
+
 ## What's only tested
 - The joins between those parts: that each frame is passed on to be added up with its mark
   (`hand_over` in src/slip.stet, and src/main.stet), and that the list and the results are then
@@ -170,14 +195,15 @@ Those take each zone's limits and each pair's dew margin as given. Finding them 
   counts, escapes and end bytes.
 - Reading the limits file and the grace, choosing between a zone's line and `*`, working out a
   pair's dew margin from its dew point, and merging a zone's excursions into one list in order. The
-  plain model checks both reports in CSV, with generated limits.
+  plain model checks both reports in CSV, with generated limits, and with `--frost` and without.
 - Reading from standard input, whole or in pieces. It uses the same loop as a file.
 - That a read that fails partway gives no results.
 - The value that each half float decodes to, including which are NaN or infinite. Also which way it
   rounds within a millionth of a step of a tie, and just where clamping and refusing start. All
   65,536 are tried.
 - The physics: vapor pressures, when vapor condenses, and humidity ratios. They're checked against
-  steam tables and the plain model, and dew points against the solved equation too.
+  tables for steam and ice and the plain model, and dew points against the solved equations too.
+- That `--frost` never widens a pair's dew margin, and so never turns a `fail` into a `pass`.
 - The wording and layout of results and problems, and the exit codes.
 - That the command as a whole doesn't crash. The indexes and conversions outside src/main.stet and
   src/totals.stet are proved safe, but the libraries that read and print aren't covered.
