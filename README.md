@@ -130,16 +130,20 @@ used if their lengths happen to add up to what its count needs.
 Frames have no checksum, so a flipped bit in a zone or a reading can go unnoticed.
 
 ## What's proved
+These hold with `--frost` and without it. They take three things as given, which are only tested:
+the formulas for vapor pressure and dew point, each pair's dew margin, and which limits and options
+apply to each zone. Printing the answers and choosing the exit code are only tested too.
+
 **From a capture to its frames**
 - If a file is read without an error, and doesn't change meanwhile, all of it is cut into the frames
   that the format above defines, each once and in order, with its escapes undone.
-- A frame that's passed on as whole stands for every byte between two end bytes. One with a broken
-  escape or no end byte, or that's too long for any count, is marked as such.
+- A frame is flagged as damaged if it has a broken escape or no end byte, or is too long for any
+  count. Any other frame is exactly what was sent between two end bytes.
 - A frame that's sent properly after an end byte arrives whole, whatever damage came before it.
 
 **From frames to each zone's sums, and the list of problems**
-- A frame that's marked, or whose count disagrees with its length, changes no zone. It's put on the
-  list once, with its number, its zone and the reason. Every other frame is accepted.
+- A frame that's flagged, or whose count disagrees with its length, adds nothing to any zone's sums.
+  It's put on the list once, with its number, its zone and the reason. Every other one is accepted.
 - A NaN or infinite reading never enters the sums that a zone's results come from, and nor does the
   other reading of its pair. The same goes for a humidity that rounds to outside -10 to 120.
 - Every NaN or infinite reading of an accepted frame, and every humidity or temperature that's
@@ -156,43 +160,40 @@ Frames have no checksum, so a flipped bit in a zone or a reading can go unnotice
 - Its humidity and temperature are the means of its used pairs, with halves rounded away from zero.
   The humidity lies between 0 and 100 inclusive, after rounding.
 - Its dew point is never above its mean temperature, because it's capped there. Otherwise it's where
-  the zone's mean vapor condenses, to 0.01 °C, by a formula that's only tested.
-- Its dew point is marked as capped exactly when the cap lowered it, by that same formula. Printing
-  the mark as `yes` or `no` is only tested.
+  the zone's mean vapor condenses, to 0.01 °C.
+- Its dew point is marked as capped exactly when the cap lowered it.
 - A zone with a used pair lacks a dew point only if its humidities are all 0.
 - Working out those results never crashes, whatever the capture held.
 
 **From frames to excursions and verdicts**
-- Just the zones that the limits name, or that have an accepted frame, are checked. Each is checked
-  on every pair of its own accepted frames, once and in order, and on no others.
-- For each of a zone's limits, the excursions that are counted and kept are just the runs defined
-  above that outlast the grace, each with its frame, first and last places, pairs and worst value.
+- A zone is checked if the limits name it or it has an accepted frame, and not otherwise. It's
+  checked on every pair of its own accepted frames, once and in order, and on no others.
+- Every excursion that outlasts the grace is found and counted, and no other is. Each has the right
+  `frame`, `first`, `last`, `pairs` and `worst`.
 - With no grace, a used pair is in exactly one excursion of each limit that it breaks, and in no
   other.
 - Each low, high and worst value is a used pair's, and no used pair that it covers goes beyond it.
   So an unused pair never affects one.
-- A zone's verdict is the first of the four that applies, and it has none if it has no limit. So it
+- A checked zone's verdict is the first of the four that applies, or none if it has no limit. So it
   passes only if it has a used pair, nothing was put on the list under it, and no excursion
-  outlasted the grace. With no grace, no used pair of a zone that passes is outside any of its
-  limits.
-- The alarm behind exit 4 is raised exactly when some verdict is `fail` or `no_data`.
-
-Those take each zone's limits and each pair's dew margin as given. Finding them is only tested.
+  outlasted the grace.
+- With no grace, no used pair of a zone that passes is outside any of its limits. That doesn't rule
+  out dew or frost if `dew_margin_min` is 0, since a margin is never below 0.
+- The check that exit 4 goes by finds a `fail` or `no_data` verdict exactly when there is one.
 
 **With `--frost`**
-- All of the above holds with it and without it.
-- A dew point is taken over ice just when ice is asked for and the vapor pressure is below
-  6.1121 hPa, and otherwise over water. Passing the option on to the rows and the margins is only
-  tested, as are both formulas.
+- A dew point is taken over ice if the vapor pressure is below 6.1121 hPa, and otherwise over water.
+  Without the option, it's always over water.
 - It never changes a count of used, unused or clamped pairs, a humidity, a temperature, a humidity
   ratio or what's put on the list of problems.
-- A dew point above 0 °C is the same with it as without it, and so is its mark.
+- A dew point above 0 °C is the same with it as without it, and so is whether it's capped.
 
 ## What's only tested
-- The joins between those parts: that each frame is passed on to be added up with its mark
-  (`hand_over` in src/slip.stet, and src/main.stet), and that the list and the results are then
-  printed, for the stated pressure. A plain model checks the whole command, on captures with damaged
-  counts, escapes and end bytes.
+- The joins between those parts: that each frame, flagged or not, is passed on to be added up
+  (`hand_over` in src/slip.stet, and src/main.stet), that `--frost` reaches the rows and the dew
+  margins, and that the list and the results are then printed, for the stated pressure. The whole
+  command is compared with a plain model, which is a second, simpler version of it, on captures with
+  damaged counts, escapes and end bytes.
 - Reading the limits file and the grace, choosing between a zone's line and `*`, working out a
   pair's dew margin from its dew point, and merging a zone's excursions into one list in order. The
   plain model checks both reports in CSV, with generated limits, and with `--frost` and without.
