@@ -483,3 +483,32 @@ test "--frost changes no heading, and needs no other option" with scenarios {
 test "the help gives --frost" with scenarios {
   with_tool(() => expect run_command("--help").stdout.contains("--frost"))
 }
+
+const unchecked_line = "no zone was checked against a limit\n"
+
+test "an empty capture isn't a clean day" with scenarios {
+  with_tool(() => {
+    expect check_with("*,40,60,,,", "--csv", "")
+      == CommandResult { exit_code: 4, stdout: checked_header, stderr: unchecked_line }
+  })
+}
+
+test "limits with only their headings check nothing" with scenarios {
+  row = "1,1,0,0,95.0,20.00,19.17,13.941,1013.25,no,95.0,95.0,20.00,20.00,0.83,,\n"
+  with_tool(() => {
+    expect check_with("", "--csv", "01 00 01 00 f0 55 00 4d c0")  // (95, 20)
+      == CommandResult { exit_code: 4, stdout: checked_header + row, stderr: unchecked_line }
+  })
+}
+
+test "either report says after the problems that no zone was checked" with scenarios {
+  hex = "01 00 01 00 f0 55 00 4d c0"  // (95, 20)
+    + "02 00 02 00 40 52 00 4d c0"  // a wrong count
+  row = "1,1,0,0,95.0,20.00,19.17,13.941,1013.25,no,95.0,95.0,20.00,20.00,0.83,,\n"
+  problem = "frame 2, zone 2: rejected, as a count of 2 needs 12 bytes but it has 8\n"
+  (option, stdout) = each(("", checked_header + row), ("--excursions", Text(list_header)))
+  with_tool(() => {
+    expect check_with("1,,,,,\n*,40,60,,,", "--csv {option}", hex)
+      == CommandResult { exit_code: 4, stdout, stderr: problem + unchecked_line }
+  })
+}
