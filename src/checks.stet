@@ -103,6 +103,12 @@ pub fn Checks.has_alarm(self) -> Bool {
   @watches.any((zone, _) => @verdict(zone) is some(verdict) and verdict.is_alarm)
 }
 
+// Whether at least one zone has a verdict, and none is `fail` or `no_data`.
+pub spec fn Checks.is_all_clear(self) -> Bool {
+  (any zone: u16 { @verdict(zone) is not none })
+    and every zone: u16 { @verdict(zone) is not some(:failed | :no_data) }
+}
+
 // With no grace, no used pair of a zone that passes is outside any of its limits.
 pub proof fn pass_hides_nothing(checks: Checks, zone: u16, rule: limits.Rule, at: Int) {
   require checks.plan.grace == 0 and checks.verdict(zone) == :passed

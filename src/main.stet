@@ -42,6 +42,8 @@ type Failure = wrong_limits(Text) | read_failed(Text) | write_failed(Text)
 
 // Returns none if no limits were given.
 fn read_plan(options: Options) -> Plan? {
+  claim if succeeds { (result is none) == (options.limits is none) }
+
   file = try options.limits
   contents = io.read(file.path()) catch e { fail Failure.wrong_limits("{e}") }
   given = limits.parse(contents) catch wrong {
@@ -59,6 +61,7 @@ fn read_plan(options: Options) -> Plan? {
 // Returns whether all of the capture could be used.
 fn read_capture(path: Path?, edit results: Survey) -> Bool {
   claim never uses files except [files.read]
+  claim (results.checks is none) == (old results.checks is none)
 
   // The frames that are handed to the survey are the file's, each once and in order.
   claim every contents: List<u8> {
@@ -124,6 +127,13 @@ fn print_results(options: Options, results: Survey) {
 }
 
 fn run(options: Options) -> u8 {
+  // With limits, the exit is 0 or 1 just when the results that were printed are all clear.
+  claim if succeeds and options.limits is not none {
+    last print_results(_, printed) returned _
+      and printed.checks is some(checked)
+      and if checked.is_all_clear() { result <= 1 } else { result == 4 }
+  }
+
   var results = Survey(read_plan(options))
   is_clean = read_capture(options.capture.path(), edit results) catch io.Error(e) {
     fail Failure.read_failed("{e}")

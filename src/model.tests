@@ -441,9 +441,15 @@ test "the command agrees with it on limits, in both reports" (
       if cells.ends_with("fail") or cells.ends_with("no_data") { exit_code = 4 }
     }
 
+    var stderr = plain.stderr
+    if rows.all(row => row.ends_with(",")) {
+      exit_code = 4
+      stderr += "no zone was checked against a limit\n"
+    }
+
     for (option, expected) in [("", rows), ("--excursions", list)] {
       result = run_command("day {model.options()} --limits limits --grace {grace} {option}")
-      expect result.exit_code == exit_code and result.stderr == plain.stderr
+      expect result.exit_code == exit_code and result.stderr == stderr
       expect result.stdout.lines()[1..].join("\n") == expected.join("\n")
     }
   })

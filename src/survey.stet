@@ -29,6 +29,8 @@ pub type Survey {
   claim if @checks is some(checks) { are_checks_of(checks, @seen) }
 
 pub fn Survey.new(plan: Plan? = none) -> Survey {
+  claim (result.checks is none) == (plan is none)
+
   Survey { checks: plan.map(given => Checks(given)) }
 }
 
