@@ -27,6 +27,8 @@
     humidity ratio or the list of problems.
 15. A dew point above 0 °C is the same with `--frost` as without it.
 16. Without `--frost`, no answer is taken over ice.
+17. With `--limits`, exit 0 or 1 means that at least one zone has a verdict, and none is `fail` or
+    `no_data`.
 
 ## Other rules
 - A reading is bad if it's NaN or infinite, a humidity that rounds to outside -10 to 120%, or a
@@ -53,6 +55,8 @@
 - A file that's still growing is read as far as it went when it was opened. If it shrinks, or a read
   fails, there are no results, though some problems may have been listed.
 - If the list of problems can't be written, there are no results either.
+- A line that gives a reason for exit 4 is written after the results, and only if they were. If it
+  can't be written, the exit is 3.
 - Humidities and vapor pressures are always over liquid water, even below 0 °C. So is a dew point,
   unless `--frost` is given and the vapor pressure is below 6.1121 hPa. Then it's over ice, by
   Buck's equation, whatever the air's temperature.

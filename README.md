@@ -25,7 +25,8 @@ Add `--csv` to get lines for a spreadsheet. Give `-` as the capture to read stan
 The results go to standard output, and the list of problems to standard error. The exit code is 0 if
 everything was used, 1 if something was listed, 2 if the options are wrong or the capture can't be
 read, and 3 if output was lost. With limits, 4 replaces 0 or 1 if any zone's verdict is `fail` or
-`no_data`. It's 141 if the reader of the results goes away, as after `| head`.
+`no_data`, or if no zone has a verdict. It's 141 if the reader of the results goes away, as after
+`| head`.
 
 Each humidity is rounded to 0.1%, and each temperature to 0.01 °C. A humidity from -10 to 120 is
 then clamped to 0–100, since sound sensors overshoot. One outside that is listed and its pair is
@@ -87,6 +88,9 @@ excursions and no verdict. For any other, the verdict is the first that applies:
 3. `partial`: a reading or a rejected frame was listed under its number.
 4. `pass`.
 
+If no zone has a verdict, as when a dead logger leaves an empty capture, the exit is 4, and standard
+error ends with the line `no zone was checked against a limit`.
+
 Name each zone that has to report, since `*` can't notice one that's silent. And check the count of
 used pairs, since a sensor that stops at noon can still pass.
 
@@ -132,7 +136,7 @@ Frames have no checksum, so a flipped bit in a zone or a reading can go unnotice
 ## What's proved
 These hold with `--frost` and without it. They take three things as given, which are only tested:
 the formulas for vapor pressure and dew point, each pair's dew margin, and which limits and options
-apply to each zone. Printing the answers and choosing the exit code are only tested too.
+apply to each zone. Printing the answers is only tested too.
 
 **From a capture to its frames**
 - If a file is read without an error, and doesn't change meanwhile, all of it is cut into the frames
@@ -179,7 +183,8 @@ apply to each zone. Printing the answers and choosing the exit code are only tes
   outlasted the grace.
 - With no grace, no used pair of a zone that passes is outside any of its limits. That doesn't rule
   out dew or frost if `dew_margin_min` is 0, since a margin is never below 0.
-- The check that exit 4 goes by finds a `fail` or `no_data` verdict exactly when there is one.
+- With limits, a run that reads its files and writes all its output exits with 0 or 1 if at least
+  one zone has a verdict and none is `fail` or `no_data`, and otherwise with 4.
 
 **With `--frost`**
 - A dew point is taken over ice if the vapor pressure is below 6.1121 hPa, and otherwise over water.
@@ -205,7 +210,8 @@ apply to each zone. Printing the answers and choosing the exit code are only tes
 - The physics: vapor pressures, when vapor condenses, and humidity ratios. They're checked against
   tables for steam and ice and the plain model, and dew points against the solved equations too.
 - That `--frost` never widens a pair's dew margin, and so never turns a `fail` into a `pass`.
-- The wording and layout of results and problems, and the exit codes.
+- The wording and layout of results and problems, the choice between exits 0 and 1, and exits 2, 3
+  and 141.
 - That the command as a whole doesn't crash. The indexes and conversions outside src/main.stet and
   src/totals.stet are proved safe, but the libraries that read and print aren't covered.
 

@@ -97,10 +97,17 @@ pub fn Checks.verdict(self, zone: u16) -> Verdict? {
   if @listed.has(zone) { :partial } else { :passed }
 }
 
-pub fn Checks.has_alarm(self) -> Bool {
-  claim result == any zone: u16 { @verdict(zone) is some(:failed | :no_data) }
+pub fn Checks.has_verdict(self) -> Bool {
+  claim result == any zone: u16 { @verdict(zone) is not none }
 
-  @watches.any((zone, _) => @verdict(zone) is some(verdict) and verdict.is_alarm)
+  @watches.any((zone, _) => @verdict(zone) is not none)
+}
+
+pub fn Checks.has_alarm(self) -> Bool {
+  claim result == not @is_all_clear()
+
+  not @has_verdict()
+    or @watches.any((zone, _) => @verdict(zone) is some(verdict) and verdict.is_alarm)
 }
 
 // Whether at least one zone has a verdict, and none is `fail` or `no_data`.

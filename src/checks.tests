@@ -46,7 +46,7 @@ test "a problem under another zone, or under none, leaves a pass alone" {
   expect checks.verdict(2) == :passed
 }
 
-test "only fail and no_data raise the alarm" {
+test "of the verdicts, only fail and no_data raise the alarm" {
   var checks = sample_checks(0)
   expect checks.has_alarm()
   checks.add_accepted(1, 2, [50.0, 20.0])

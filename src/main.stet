@@ -4,7 +4,7 @@ import io
 import system
 import unix { Stderr }
 import ./air { AirPressure, Surface }
-import ./checks { Plan }
+import ./checks { Checks, Plan }
 import ./excursion_list
 import ./excursions { Grace }
 import ./frames
@@ -110,6 +110,13 @@ fn print_problems(problems: [Problem]) {
   if Stderr.write(lines) is not :done { fail Failure.write_failed("problems couldn't be listed") }
 }
 
+fn print_alarm(checked: Checks) {
+  lines = report.alarm_reasons(checked)
+  if not lines.is_empty() and Stderr.write(lines) is not :done {
+    fail Failure.write_failed("the reason for exit 4 couldn't be given")
+  }
+}
+
 fn print_results(options: Options, results: Survey) {
   io.with_stdout(add => {
     if options.excursions and results.checks is some(checked) {
@@ -140,7 +147,11 @@ fn run(options: Options) -> u8 {
   }
 
   print_results(options, results) catch e { fail Failure.write_failed("{e}") }
-  if results.checks is some(checked) and checked.has_alarm() { return 4 }
+  if results.checks is some(checked) and checked.has_alarm() {
+    print_alarm(checked)
+    return 4
+  }
+
   if is_clean { 0 } else { 1 }
 }
 

@@ -379,7 +379,7 @@ test "the list as a table is in order of zone, and as wide as its cells" with sc
 test "with no excursions only the headings are printed, and no_data still gives 4" with scenarios {
   with_tool(() => {
     expect check_with("*,50,50,-80,100,0", "--csv --excursions --grace 5", "")
-      == CommandResult { stdout: list_header }
+      == CommandResult { exit_code: 4, stdout: list_header, stderr: unchecked_line }
     expect check_with("1,40,,,,", "--excursions", "")
       == CommandResult { exit_code: 4, stdout: "zone  limit  frame  first  last  pairs  worst\n" }
   })

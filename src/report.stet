@@ -129,6 +129,11 @@ fn check_cell(column: CheckColumn, zone: u16, checks: Checks) -> Text? {
   }
 }
 
+// A line for each reason for an alarm that the results don't show.
+pub fn alarm_reasons(checks: Checks) -> Text {
+  if checks.has_verdict() { "" } else { "no zone was checked against a limit\n" }
+}
+
 type Quantity = humidity | temperature
 
 // Adds one line for each problem.
