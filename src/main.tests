@@ -512,3 +512,17 @@ test "either report says after the problems that no zone was checked" with scena
       == CommandResult { exit_code: 4, stdout, stderr: problem + unchecked_line }
   })
 }
+
+const margin_range =
+  "dew_margin_min has to be a plain decimal of up to two places, from 0.01 to 100"
+
+test "a dew margin of zero is refused, however it's written" with scenarios {
+  zero = each("0", "0.0", "0.00", "000", "-0", "-0.00", "\"0\"")
+  options = each("--csv --frost", "--csv")
+  with_tool(() => {
+    expect check_with("*,,,,,{zero}", options, "01 00 01 00 f0 55 80 cc c0")  // (95, -18)
+      == CommandResult { exit_code: 2, stderr: "dewlog: --limits: line 2: {margin_range}\n" }
+    expect check_with("1,,,,,0.01\n*,,,,,{zero}", options, "")
+      == CommandResult { exit_code: 2, stderr: "dewlog: --limits: line 3: {margin_range}\n" }
+  })
+}
