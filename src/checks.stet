@@ -127,6 +127,16 @@ pub proof fn pass_hides_nothing(checks: Checks, zone: u16, rule: limits.Rule, at
   }
 }
 
+// With no grace, a zone that passes any limit on its dew margin had no pair at its dew point.
+pub proof fn pass_hides_no_dew(checks: Checks, zone: u16, rule: limits.Rule, at: Int) {
+  require checks.plan.grace == 0 and checks.verdict(zone) == :passed
+  require checks.plan.limits.rules_for(zone).has(rule) and rule.limit is :dew_margin_min
+  require 0 <= at < checks.sent_by(zone).size
+  claim if checks.sent_by(zone)[at].pair?.dew_margin is some(margin) { margin > 0 }
+
+  pass_hides_nothing(checks, zone, rule, at)
+}
+
 pub spec fn Checks.sent_by(self, zone: u16) -> [Sent] {
   if @watches.get(zone) is some(found) { found.sent } else { [] }
 }

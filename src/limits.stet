@@ -20,6 +20,7 @@ pub table Limit   | measure: Measure | is_minimum: Bool {
 
 // A cell of the file that isn't empty.
 pub data Rule { limit: Limit, bound: Level }
+  where limit is not :dew_margin_min or bound > 0  // A margin stops at 0, which has to break it.
 
 // Each list of rules is in the order of the columns. `others` is the line for `*`.
 pub data Limits { named: Map<u16, List<Rule>> = Map(), others: List<Rule>? = none }
