@@ -1,10 +1,7 @@
 # Notes
 
 ## Open questions about the spec
-- Should a dew margin go below 0 with `--frost`? Damp air below freezing, such as 85% or more at
-  -18 °C, has a frost point above its own temperature. The ticket doesn't name the cap, so rule 4
-  stands: the row shows the temperature and says `yes`, and the pair's margin is 0.00. So a
-  `dew_margin_min` of 0 passes though frost is forming, and any higher one catches it.
+None.
 
 ## Rules that must always hold
 1. A NaN or infinite reading is never used in any result.
@@ -70,6 +67,7 @@
   `.5`, `5.`, `5.000`, `1e1`, `5%` and a cell with spaces are all refused.
 - The limits file is read before the capture, and if it's wrong, the capture isn't read.
 - A limit isn't rounded, so a humidity of 55.6 breaks a maximum of 55.55, and one of 55.5 doesn't.
+- A dew margin is never below 0.00, even with `--frost`.
 - A zone whose used humidities are all 0 has no lowest dew margin.
 - Exit 4 goes by the zones' verdicts even with `--excursions`, which doesn't print them. So a zone
   with `no_data` gives 4 though the list is empty. Exits 2, 3 and 141 outrank 4.

@@ -55,7 +55,7 @@ in the output says that `--frost` was given, so keep a note of it with a saved s
 
 A dew point over ice is capped like any other. In a cold vault that happens well short of 100%, from
 about 84% at -18 °C, and means that frost can form at the air's own temperature. The pair's dew
-margin is then 0.00 and never less, so set `dew_margin_min` above 0 to catch it.
+margin is then 0.00 and never less, which breaks any `dew_margin_min`.
 
 ## Checking zones against limits
 A day's means can hide hours of damp. `--limits FILE` checks every used pair, as rounded and
@@ -66,8 +66,10 @@ clamped, against a CSV file such as a spreadsheet saves:
     3,,100,,25,1
 
 Each line is for one zone, or `*` for every zone without its own line. An empty cell is no limit,
-and isn't taken from `*`. Limits are plain decimals of up to two places, from -80 to 100 for
-temperature and otherwise from 0 to 100. A mistake in the file gives exit 2, and its line's number.
+and isn't taken from `*`. Limits are plain decimals of up to two places, from 0 to 100 for humidity,
+from -80 to 100 for temperature and from 0.01 to 100 for the dew margin. No pair could break a
+margin of 0, so write 0.01 for "never let dew or frost form". A mistake in the file gives exit 2,
+and its line's number.
 
 A value that's equal to its limit is within it. A pair's dew margin is its temperature minus the dew
 point that a row of that pair alone would show. At 0% it has none, and is within that limit.
@@ -181,8 +183,8 @@ apply to each zone. Printing the answers is only tested too.
 - A checked zone's verdict is the first of the four that applies, or none if it has no limit. So it
   passes only if it has a used pair, nothing was put on the list under it, and no excursion
   outlasted the grace.
-- With no grace, no used pair of a zone that passes is outside any of its limits. That doesn't rule
-  out dew or frost if `dew_margin_min` is 0, since a margin is never below 0.
+- With no grace, no used pair of a zone that passes is outside any of its limits. If it has a
+  `dew_margin_min`, whatever the figure, none of them has a margin of 0.00.
 - With limits, a run that reads its files and writes all its output exits with 0 or 1 if at least
   one zone has a verdict and none is `fail` or `no_data`, and otherwise with 4.
 

@@ -105,7 +105,8 @@ fn rules_in(number: Int, cells: [Text]) -> List<Rule> {
 fn range_of(measure: Measure) -> (Level, Level) {
   match measure {
     :temperature => (Level.units(coldest.units), Level.units(hottest.units))
-    :humidity | :dew_margin => (0, 100)
+    :humidity => (0, 100)
+    :dew_margin => (0.01, 100)
   }
 }
 

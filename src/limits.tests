@@ -59,14 +59,18 @@ test "a limit is a plain decimal" {
 
 test "each column has its range" {
   column = each(0..5)
-  lowest = if column is 2 | 3 { "-80" } else { "0" }
-  below = if column is 2 | 3 { "-80.01" } else { "-0.01" }
+  (lowest, below) = match column {
+    0 | 1 => ("0", "-0.01")
+    2 | 3 => ("-80", "-80.01")
+    else => ("0.01", "0")
+  }
+
   for cell in [lowest, "100", below, "100.01", "99999999999999999999"] {
     outcome = outcome_of("1,{",".repeat(column)}{cell}{",".repeat(4 - column)}")
     name = headings.split(',').list()[1 + column]
     expect outcome
       == if cell == lowest or cell == "100" {
-        "{name} {cell}.00"
+        if cell.has('.') { "{name} {cell}" } else { "{name} {cell}.00" }
       } else {
         "line 2: {name} has to be a plain decimal of up to two places, from {lowest} to 100"
       }

@@ -378,7 +378,7 @@ test "the list as a table is in order of zone, and as wide as its cells" with sc
 
 test "with no excursions only the headings are printed, and no_data still gives 4" with scenarios {
   with_tool(() => {
-    expect check_with("*,50,50,-80,100,0", "--csv --excursions --grace 5", "")
+    expect check_with("*,50,50,-80,100,0.01", "--csv --excursions --grace 5", "")
       == CommandResult { exit_code: 4, stdout: list_header, stderr: unchecked_line }
     expect check_with("1,40,,,,", "--excursions", "")
       == CommandResult { exit_code: 4, stdout: "zone  limit  frame  first  last  pairs  worst\n" }
@@ -445,11 +445,10 @@ test "with --frost, the margins, excursions, verdict and exit code follow" with 
 
 test "a frost point above the air's temperature is capped, and leaves no margin" with scenarios {
   // The pair is (90, -18), whose frost point is -17.25.
-  start = "1,1,0,0,90.0,-18.00,-18.00,0.824,1013.25,yes,90.0,90.0,-18.00,-18.00,0.00"
-  (limit, end, exit_code) = each(("0.01", "1,fail", 4), ("0", "0,pass", 0))
+  row = "1,1,0,0,90.0,-18.00,-18.00,0.824,1013.25,yes,90.0,90.0,-18.00,-18.00,0.00,1,fail\n"
   with_tool(() => {
-    expect check_with("*,,,,,{limit}", "--csv --frost", "01 00 01 00 a0 55 80 cc c0")
-      == CommandResult { exit_code, stdout: checked_header + "{start},{end}\n" }
+    expect check_with("*,,,,,0.01", "--csv --frost", "01 00 01 00 a0 55 80 cc c0")
+      == CommandResult { exit_code: 4, stdout: checked_header + row }
   })
 }
 
@@ -524,5 +523,7 @@ test "a dew margin of zero is refused, however it's written" with scenarios {
       == CommandResult { exit_code: 2, stderr: "dewlog: --limits: line 2: {margin_range}\n" }
     expect check_with("1,,,,,0.01\n*,,,,,{zero}", options, "")
       == CommandResult { exit_code: 2, stderr: "dewlog: --limits: line 3: {margin_range}\n" }
+    expect check_with("*,50,50,-80,100,{zero}", "{options} --excursions --grace 5", "")
+      == CommandResult { exit_code: 2, stderr: "dewlog: --limits: line 2: {margin_range}\n" }
   })
 }

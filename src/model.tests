@@ -326,6 +326,8 @@ const limit_names: List<Text> = [
   "humidity_min", "humidity_max", "temperature_min", "temperature_max", "dew_margin_min",
 ]
 
+const lowest_limits = [0, 0, -8000, -8000, 1]
+
 // Makes a line that's valid. Its limits are in hundredths.
 fn Model.bounds_of(self, line: Line) -> List<Int?> {
   points = @zones.values().flat_map(zone => zone.points)
@@ -339,7 +341,7 @@ fn Model.bounds_of(self, line: Line) -> List<Int?> {
         points[Int(pair) % points.size].values[column].map(value => value + Int(offset) % 3 - 1)
     }
 
-    bounds.push(bound.map(it => it.clamp(if column is 2 | 3 { -8000 } else { 0 }, 10_000)))
+    bounds.push(bound.map(it => it.clamp(lowest_limits[column], 10_000)))
   }
 
   for at in [0, 2] {
