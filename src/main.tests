@@ -527,3 +527,30 @@ test "a dew margin of zero is refused, however it's written" with scenarios {
       == CommandResult { exit_code: 2, stderr: "dewlog: --limits: line 2: {margin_range}\n" }
   })
 }
+
+test "an option with a value can't be given twice, and the capture isn't read" with scenarios {
+  (options, name) = each(
+    ("-p 1000 --limits limits --limits more", "--limits"),
+    ("-p 1000 --limits=limits --csv --limits limits", "--limits"),
+    ("--pressure 1000 --pressure 800", "--pressure"),
+    ("--pressure 1013.25 --csv -p 1013.25", "--pressure"),
+    ("-p1000 -p 1000", "--pressure"),
+    ("-p 1000 --limits limits --grace 0 --grace 5", "--grace"),
+    ("--grace 5 -p 1000 --limits limits --grace=5", "--grace"),
+  )
+  capture = capture_of([frame_of(1, [(70.0, 20.0), (F32.nan(), 20.0)])])
+  with_tool(() => {
+    write_file("limits", "{limit_headings}\n*,40,60,,,\n")
+    write_file("more", "{limit_headings}\n2,,,,,\n")
+    expect run_command("- {options}", input: capture)
+      == CommandResult { exit_code: 2, stderr: "dewlog: {name} was given twice (see --help)\n" }
+  })
+}
+
+test "a flag can be given twice" with scenarios {
+  flags = "--csv --frost --excursions"
+  with_tool(() => {
+    expect check_with("*,40,60,,,", "{flags} {flags}", "01 00 01 00 40 52 00 4d c0")
+      == CommandResult { stdout: list_header }
+  })
+}
