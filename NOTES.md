@@ -49,6 +49,8 @@ None.
   ratio of one whose mean vapor pressure reaches the stated air pressure.
 - A pressure outside 300 to 1200 hPa is a wrong option, and the capture isn't read. One that
   isn't a number gets the same message.
+- An option that's refused for being given twice is named, and the capture isn't read. `--csv`,
+  `--frost` and `--excursions` may be repeated.
 - A file that's still growing is read as far as it went when it was opened. If it shrinks, or a read
   fails, there are no results, though some problems may have been listed.
 - If the list of problems can't be written, there are no results either.

@@ -20,7 +20,8 @@ The pressure is the one where the sensors are, not at sea level, and has to be f
 That catches one in pascals or inches of mercury. But a pressure in millimeters of mercury, such as
 760, can't be told from a real one, and gives ratios that are about a third too high.
 
-Add `--csv` to get lines for a spreadsheet. Give `-` as the capture to read standard input.
+Add `--csv` to get lines for a spreadsheet. Give `-` as the capture to read standard input. Giving
+`--pressure` (or `-p`), `--limits` or `--grace` twice is a wrong option, even with the same value.
 
 The results go to standard output, and the list of problems to standard error. The exit code is 0 if
 everything was used, 1 if something was listed, 2 if the options are wrong or the capture can't be

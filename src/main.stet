@@ -156,7 +156,7 @@ fn run(options: Options) -> u8 {
 }
 
 fn main() -> u8 {
-  options = cli.read<Options>("dewlog") catch e {
+  options = cli.read<Options>("dewlog", reject_repeats: true) catch e {
     if e.reason is not :bad_float { return cli.report(e) }
 
     // A number that's too large for a float ends up here, and cli's own message has no range.
