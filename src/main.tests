@@ -554,3 +554,21 @@ test "a flag can be given twice" with scenarios {
       == CommandResult { stdout: list_header }
   })
 }
+
+test "a temperature that's sent as the half float nearest to a limit is within it" with scenarios {
+  hex = "01 00 02 00 40 52 06 4c 40 52 7a 4d c0"  // 16.09375 and 21.90625 °C
+    + "02 00 04 00 40 52 7a 4d 40 52 7b 4d"  // 21.90625, 21.921875,
+    + "40 52 06 4c 40 52 05 4c c0"           // 16.09375 and 16.078125 °C
+  rows = """
+    1,2,0,0,50.0,19.00,8.56,6.918,1013.25,no,50.0,50.0,16.09,21.91,10.42,0,pass
+    2,4,0,0,50.0,19.00,8.56,6.918,1013.25,no,50.0,50.0,16.08,21.92,10.42,2,fail
+
+    """
+  list = "2,temperature_max,2,2,2,1,21.92\n2,temperature_min,2,4,4,1,16.08\n"
+  with_tool(() => {
+    expect check_with("*,,,16.1,21.9,", "--csv", hex)
+      == CommandResult { exit_code: 4, stdout: checked_header + rows }
+    expect check_with("*,,,16.1,21.9,", "--csv --excursions", hex)
+      == CommandResult { exit_code: 4, stdout: list_header + list }
+  })
+}
