@@ -1,8 +1,10 @@
 // Finds the runs of one zone's used pairs that break one limit.
 part proofs/excursions
 
+import half { F16 }
+import ./air { Surface }
 import ./limits { Level, Limit, Rule }
-import ./pairs { Pair }
+import ./pairs { Pair, used_pair }
 
 must only panic explicitly
 
@@ -205,6 +207,14 @@ pub proof fn runs_are_true(rule: Rule, sent: [Sent]) {
   claim every run in runs_in(rule, sent) { is_true_to(rule, sent, run) }
 
   open_run_is_true(rule, sent)
+}
+
+// A sensor that's exactly at a temperature limit sends the nearest half float, which is within it.
+pub proof fn nearest_half_is_within(rule: Rule, frame: Int, humidity: F32, cold_surface: Surface) {
+  require rule.limit is :temperature_min | :temperature_max
+
+  spec temperature = F16.from_f64(F64(rule.bound)).to_f32()
+  claim not breaks(rule, Sent { frame, pair: used_pair(humidity, temperature, cold_surface) })
 }
 
 // With no grace, a used pair is in exactly one excursion if it breaks the rule, and else in none.

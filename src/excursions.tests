@@ -1,3 +1,4 @@
+import half { F16 }
 import ./pairs { used_pair }
 
 const unused: F32 = 999.0
@@ -49,4 +50,39 @@ test "the count is the same with no list, and then nothing is kept" (sent: List<
   counter = tracker_of(rule, grace % 3, false, humidities)
   expect counter.count() == tracker_of(rule, grace % 3, true, humidities).list().size
   expect counter.ended.is_empty()
+}
+
+// Every finite half float, in order, with one zero.
+fn all_halves() -> List<F32> {
+  sizes = List.filled_by(0x7c00, bits => F16.from_bits(u16(bits)).to_f32())
+  sizes[1..].reversed().map(size => -size) + sizes
+}
+
+test "every temperature limit lets in its nearest half float, and judges the others as rounded" {
+  halves = all_halves()
+  for hundredths in -8000..=10_000 {
+    // A half float times 100 is exact.
+    above = halves.partition_point(one => F64(one) * 100.0 < F64(hundredths))
+    is_lower_nearer = (F64(halves[above - 1]) + F64(halves[above])) * 50.0 > F64(hundredths)
+    nearest = above - Int(is_lower_nearer)
+    for at in nearest - 2..=nearest + 2 {
+      pair = used_pair(0.0, halves[at], :water) else continue
+      for limit in [Limit.temperature_min, :temperature_max] {
+        var tracker = Tracker(Rule { limit, bound: Level.units(hundredths) }, 0, false)
+        tracker.add(1, pair)
+        excess = (pair.temperature.units - hundredths) * if limit.is_minimum { -1 } else { 1 }
+        expect tracker.count() == Int(at != nearest and excess > 0)
+      }
+    }
+  }
+}
+
+test "a humidity or a dew margin gets no such allowance" {
+  // The half floats nearest to these limits are 64.0625, 40.5 and 16.09375.
+  expect found(:humidity_max, 64.04, 0, [64.0625]) == "1 1-1 1 64.10"
+  expect found(:humidity_min, 40.51, 0, [40.5]) == "1 1-1 1 40.50"
+
+  var tracker = Tracker(Rule { limit: :dew_margin_min, bound: 16.1 }, 0, false)
+  tracker.add(1, Pair { humidity: 30, temperature: 16.09, dew_margin: 16.09 })
+  expect tracker.count() == 1
 }

@@ -119,7 +119,7 @@ data ZoneModel {
 }
 
 // A used pair. It has a value in hundredths for each column of limits.
-data Point { frame: Int, place: Int, values: List<Int?> }
+data Point { frame: Int, place: Int, values: List<Int?>, sent_temperature: F16 }
 
 fn values_of(h: F64, t: F64, frost: Bool) -> List<Int?> {
   (humidity, temperature) = (hundredths(h), hundredths(t))
@@ -156,7 +156,12 @@ fn Model.accept(edit self, zone: u16, pairs: [(F16, F16)]) {
       sums.used.push((h.clamp(0.0, 100.0), t))
       sums.clamped += Int(h < 0.0 or h > 100.0)
       values = values_of(h.clamp(0.0, 100.0), t, @frost)
-      sums.points.push(Point { frame: @frame_count, place: sums.used.size + sums.unused, values })
+      sums.points.push(Point {
+        frame: @frame_count,
+        place: sums.used.size + sums.unused,
+        values,
+        sent_temperature: second,
+      })
     } else {
       sums.unused += 1
     }
@@ -361,7 +366,17 @@ fn limits_line(zone: Str, bounds: [Int?]) -> Text {
 
 fn breaks(point: Point, column: Int, bounds: [Int?]) -> Bool {
   (some(value), some(bound)) = (point.values[column], bounds[column]) else return false
+  if column is 2 | 3 and is_nearest(point.sent_temperature, bound) { return false }
   if limit_names[column].ends_with("_min") { value < bound } else { value > bound }
+}
+
+// Whether neither of a half float's neighbors is nearer to a limit, which is in hundredths.
+fn is_nearest(sent: F16, bound: Int) -> Bool {
+  if sent.to_f32() == 0.0 { return bound == 0 }
+  distances = [sent.bits(), sent.bits() - 1, sent.bits() + 1].map(
+    bits => (F64(F16.from_bits(bits).to_f32()) * 100.0 - F64(bound)).abs()
+  )
+  distances.min() == distances[0]
 }
 
 // Looks ahead from each pair that begins an excursion, and so finds them in the list's order.
