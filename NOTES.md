@@ -26,6 +26,7 @@ None.
 16. Without `--frost`, no answer is taken over ice.
 17. With `--limits`, exit 0 or 1 means that at least one zone has a verdict, and none is `fail` or
     `no_data`.
+18. A temperature that's sent as the half float nearest to a limit never breaks that limit.
 
 ## Other rules
 - A reading is bad if it's NaN or infinite, a humidity that rounds to outside -10 to 120%, or a

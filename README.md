@@ -75,6 +75,11 @@ and its line's number.
 A value that's equal to its limit is within it. A pair's dew margin is its temperature minus the dew
 point that a row of that pair alone would show. At 0% it has none, and is within that limit.
 
+A temperature that was sent as the half float nearest to a temperature limit is within that limit
+too, since a sensor that's exactly at the limit can send nothing closer. For 21.9 °C it has to send
+21.90625. Lows, highs and worst values still show the reading, so a high of 21.91 can pass a maximum
+of 21.9. The next half float, 21.92, breaks it. Humidities and dew margins get no such allowance.
+
 An *excursion* is a run of a zone's used pairs that break the same limit. It goes on across frames,
 until a used pair is within that limit or the capture ends. Unused pairs and rejected frames neither
 end nor lengthen it. `--grace N` ignores excursions of N pairs or fewer, as when a door opens.
@@ -184,7 +189,9 @@ apply to each zone. Printing the answers is only tested too.
 - A checked zone's verdict is the first of the four that applies, or none if it has no limit. So it
   passes only if it has a used pair, nothing was put on the list under it, and no excursion
   outlasted the grace.
-- With no grace, no used pair of a zone that passes is outside any of its limits. If it has a
+- A temperature that's sent as the half float nearest to a limit never breaks that limit. Which half
+  float is nearest is only tested, as is that no other is let in with it.
+- With no grace, no used pair of a zone that passes breaks any of its limits. If it has a
   `dew_margin_min`, whatever the figure, none of them has a margin of 0.00.
 - With limits, a run that reads its files and writes all its output exits with 0 or 1 if at least
   one zone has a verdict and none is `fail` or `no_data`, and otherwise with 4.
@@ -210,6 +217,8 @@ apply to each zone. Printing the answers is only tested too.
 - The value that each half float decodes to, including which are NaN or infinite. Also which way it
   rounds within a millionth of a step of a tie, and just where clamping and refusing start. All
   65,536 are tried.
+- Which half float is nearest to a temperature limit, and that the two on either side of it are
+  judged as they're rounded. All 18,001 limits are tried.
 - The physics: vapor pressures, when vapor condenses, and humidity ratios. They're checked against
   tables for steam and ice and the plain model, and dew points against the solved equations too.
 - That `--frost` never widens a pair's dew margin, and so never turns a `fail` into a `pass`.

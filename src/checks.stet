@@ -116,7 +116,7 @@ pub spec fn Checks.is_all_clear(self) -> Bool {
     and every zone: u16 { @verdict(zone) is not some(:failed | :no_data) }
 }
 
-// With no grace, no used pair of a zone that passes is outside any of its limits.
+// With no grace, no used pair of a zone that passes breaks any of its limits.
 pub proof fn pass_hides_nothing(checks: Checks, zone: u16, rule: limits.Rule, at: Int) {
   require checks.plan.grace == 0 and checks.verdict(zone) == :passed
   require checks.plan.limits.rules_for(zone).has(rule) and 0 <= at < checks.sent_by(zone).size

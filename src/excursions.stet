@@ -5,6 +5,7 @@ import half { F16 }
 import ./air { Surface }
 import ./limits { Level, Limit, Rule }
 import ./pairs { Pair, used_pair }
+import ./readings
 
 must only panic explicitly
 
@@ -16,7 +17,8 @@ pub data Excursion { limit: Limit, frame: Int, first: Int, last: Int, pairs: Int
 
 // Unless `keeps_list` is set it only counts the excursions, and so its memory doesn't grow.
 pub type Tracker {
-  pub readonly rule: Rule,
+  pub readonly rule: ProofOnly<Rule>,  // As the limits file gives it.
+  applied: Rule,
   pub readonly grace: Grace,
   pub readonly keeps_list: Bool,
   pub readonly sent: ProofOnly<List<Sent>> = proof_only([]),  // Every pair so far.
@@ -25,6 +27,7 @@ pub type Tracker {
   ended_count: Int = 0,
   ended: List<Excursion> = [],
 }
+  claim @applied == as_applied(@rule)
   claim @place == @sent.size and 0 <= @ended_count <= @place - Int(@open is not none)
   claim @open.map(excursion => run_of(excursion)) == open_run(@rule, @sent)
   claim @ended_count == past_grace(ended_runs(@rule, @sent), @grace).size
@@ -35,7 +38,16 @@ pub type Tracker {
   }
 
 pub fn Tracker.new(rule: Rule, grace: Grace, keeps_list: Bool) -> Tracker {
-  Tracker { rule, grace, keeps_list }
+  Tracker { rule: proof_only(rule), applied: as_applied(rule), grace, keeps_list }
+}
+
+// A sensor that's exactly at a temperature limit sends the nearest half float. If that rounds to
+// beyond the limit, the bound moves out to it. No other half float rounds to between the two.
+fn as_applied(rule: Rule) -> Rule {
+  if rule.limit.measure is not :temperature { return rule }
+  sent = F16.from_f64(F64(rule.bound)).to_f32()
+  nearest = Level.units((readings.temperature(sent) else return rule).units)
+  if is_beyond(rule.limit, nearest, rule.bound) { Rule { ..rule, bound: nearest } } else { rule }
 }
 
 // Takes the zone's next pair, which is none if it's unused.
@@ -46,7 +58,7 @@ pub fn Tracker.add(edit self, frame: Int, pair: Pair?) {
   @sent = proof_only(@sent + [Sent { frame, pair }])
   @place += 1
   used = pair else return
-  level = breach(@rule, used) else {
+  level = breach(@applied, used) else {
     if outlasting(@open, @grace) is some(excursion) {
       @ended_count += 1
       if @keeps_list { @ended.push(excursion) }
@@ -59,10 +71,10 @@ pub fn Tracker.add(edit self, frame: Int, pair: Pair?) {
   if edit @open is some(excursion) {
     excursion.last = @place
     excursion.pairs += 1
-    if is_beyond(@rule.limit, level, excursion.worst) { excursion.worst = level }
+    if is_beyond(@applied.limit, level, excursion.worst) { excursion.worst = level }
   } else {
     @open = Excursion {
-      limit: @rule.limit,
+      limit: @applied.limit,
       frame,
       first: @place,
       last: @place,
@@ -165,7 +177,15 @@ spec fn open_run(rule: Rule, sent: [Sent]) -> Run? {
 
 // An unused pair neither breaks a limit nor is within it.
 pub spec fn breaks(rule: Rule, sent: Sent) -> Bool {
-  value_for(rule.limit, sent) is some(value) and is_worse(rule.limit, value, rule.bound.units)
+  value_for(rule.limit, sent) is some(value)
+    and is_worse(rule.limit, value, rule.bound.units)
+    and if nearest_half(rule) is some(nearest) { is_worse(rule.limit, value, nearest) }
+}
+
+// What the half float nearest to a temperature limit rounds to, in hundredths.
+spec fn nearest_half(rule: Rule) -> Int? {
+  if rule.limit is not :temperature_min | :temperature_max { return none }
+  readings.temperature(F16.from_f64(F64(rule.bound)).to_f32())?.units
 }
 
 spec fn is_within(rule: Rule, sent: Sent) -> Bool {
