@@ -572,3 +572,31 @@ test "a temperature that's sent as the half float nearest to a limit is within i
       == CommandResult { exit_code: 4, stdout: list_header + list }
   })
 }
+
+fn no_data_line(zone: u16) -> Text { "zone {zone}: no_data, as it has no used pair\n" }
+
+test "the list names a silent zone on standard error" with scenarios {
+  with_tool(() => {
+    expect check_with("1,40,60,,,\n2,40,60,,,", "--csv --excursions", "01 00 01 00 40 52 00 4d c0")
+      == CommandResult { exit_code: 4, stdout: list_header, stderr: no_data_line(2) }
+    expect check_with("2,50,50,-80,100,0.01", "--csv --excursions", "")
+      == CommandResult { exit_code: 4, stdout: list_header, stderr: no_data_line(2) }
+  })
+}
+
+test "zones with no data are named in order after the problems, only with the list" with scenarios {
+  hex = "01 00 01 00 40 52 00 4d c0"  // (50, 20)
+    + "03 00 01 00 00 7e 00 4d c0"  // (NaN, 20)
+  lines = "*,40,60,,,\n2,40,60,,,\n4,,,,,"
+  problem = "frame 2, zone 3: pair 1's humidity is NaN\n"
+  with_tool(() => {
+    expect check_with(lines, "--csv --excursions", hex) == CommandResult {
+      exit_code: 4,
+      stdout: list_header,
+      stderr: problem + no_data_line(2) + no_data_line(3),
+    }
+
+    rows = check_with(lines, "--csv", hex)
+    expect rows.exit_code == 4 and rows.stderr == problem
+  })
+}
