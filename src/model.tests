@@ -1,7 +1,7 @@
 // Compares the whole command with a slow model, which uses none of the program's code.
 import half { F16 }
 import server/scenarios { CommandResult, run_command, start_command, write_file }
-import ./captures { capture_of }
+import ./captures { capture_of, frame_of }
 import ./main
 
 // Most bit patterns are absurd as readings, so the first two cases keep to the range of real ones,
@@ -446,6 +446,7 @@ test "the command agrees with it on limits, in both reports" (
     model.check(plain)
 
     var rows = List<Text>(), list = List<Text>(), exit_code = plain.exit_code
+    var silent = ""
     for zone in zones.keys().sorted() {
       line: Line = (if zone <= 3 { named.get(zone) } else { none }) else others else [:empty; 5]
       bounds = model.bounds_of(line)
@@ -456,6 +457,7 @@ test "the command agrees with it on limits, in both reports" (
       rows.push(if start is some(row) { "{row},{cells}" } else { "{zone},0,0,0,,,,,900,,{cells}" })
       list.extend(found)
       if cells.ends_with("fail") or cells.ends_with("no_data") { exit_code = 4 }
+      if cells.ends_with("no_data") { silent += "zone {zone}: no_data, as it has no used pair\n" }
     }
 
     var stderr = plain.stderr
@@ -464,10 +466,57 @@ test "the command agrees with it on limits, in both reports" (
       stderr += "no zone was checked against a limit\n"
     }
 
-    for (option, expected) in [("", rows), ("--excursions", list)] {
+    for (option, expected, named_silent) in [("", rows, Text("")), ("--excursions", list, silent)] {
       result = run_command("day {model.options()} --limits limits --grace {grace} {option}")
-      expect result.exit_code == exit_code and result.stderr == stderr
+      expect result.exit_code == exit_code and result.stderr == stderr + named_silent
       expect result.stdout.lines()[1..].join("\n") == expected.join("\n")
+    }
+  })
+}
+
+// What a zone may send, and the line that it or `*` may have.
+type Deed = within | too_damp | unusable | no_pairs | rejected
+type Terms = no_line | no_limit | limited
+
+fn frame_for(zone: u16, deed: Deed) -> List<u8> {
+  match deed {
+    :within => frame_of(zone, [(50.0, 20.0)])
+    :too_damp => frame_of(zone, [(70.0, 20.0)])
+    :unusable => frame_of(zone, [(F32.nan(), 20.0)])
+    :no_pairs => frame_of(zone, [])
+    :rejected => frame_of(zone, []) + [0]
+  }
+}
+
+// This reads only what the command prints, as an operator would, and uses no model.
+test "exit 4 always has its reason printed, and both reports point to the same zones" (
+  deeds: List<(Zone, Deed)>,
+  terms: [Terms; 4],
+  has_grace: Bool,
+) with scenarios {
+  input = capture_of(deeds.map(((zone, deed)) => frame_for(zone, deed)))
+  var file = "zone,{limit_names.join(",")}\n"
+  for at, zone in ["0", "1", "2", "*"] {
+    if terms[at] is :no_limit { file.add("{zone},,,,,\n") }
+    if terms[at] is :limited { file.add("{zone},,60,,,\n") }
+  }
+
+  scenarios.run(main.main, autostart: false, () => {
+    write_file("limits", file)
+    command = "- -p 900 --csv --limits limits --grace {Int(has_grace)}"
+    rows = run_command(command, input: input)
+    list = run_command("{command} --excursions", input: input)
+    alarming =
+      rows.stdout.lines().filter(row => row.ends_with(",fail") or row.ends_with(",no_data"))
+    for result in [rows, list] {
+      is_unchecked = result.stderr.ends_with("no zone was checked against a limit\n")
+      expect (result.exit_code == 4) == (is_unchecked or not alarming.is_empty())
+    }
+
+    for zone in 0..=2 {
+      is_shown = list.stdout.lines().any(row => row.starts_with("{zone},"))
+        or list.stderr.lines().any(line => line.starts_with("zone {zone}: "))
+      expect is_shown == alarming.any(row => row.starts_with("{zone},"))
     }
   })
 }
