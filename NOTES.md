@@ -27,6 +27,7 @@ None.
 17. With `--limits`, exit 0 or 1 means that at least one zone has a verdict, and none is `fail` or
     `no_data`.
 18. A temperature that's sent as the half float nearest to a limit never breaks that limit.
+19. Exit 4 always has its reason printed: a verdict, an excursion or a line on standard error.
 
 ## Other rules
 - A reading is bad if it's NaN or infinite, a humidity that rounds to outside -10 to 120%, or a
@@ -72,5 +73,4 @@ None.
 - A limit isn't rounded, so a humidity of 55.6 breaks a maximum of 55.55, and one of 55.5 doesn't.
 - A dew margin is never below 0.00, even with `--frost`.
 - A zone whose used humidities are all 0 has no lowest dew margin.
-- Exit 4 goes by the zones' verdicts even with `--excursions`, which doesn't print them. So a zone
-  with `no_data` gives 4 though the list is empty. Exits 2, 3 and 141 outrank 4.
+- The exit code is the same with `--excursions` as without it. Exits 2, 3 and 141 outrank 4.

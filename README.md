@@ -112,6 +112,9 @@ a zone that sends 50%, 82% and 65% at 20 °C gives:
 the limit. Rows go by zone, then `first`, then the file's order of columns. `--grace` and
 `--excursions` both need `--limits`.
 
+A zone whose verdict is `no_data` has no row in that list, so it gets a line on standard error,
+after any problems and in order of zone: `zone 2: no_data, as it has no used pair`.
+
 `first` and `last` place its first and last pairs, counting from 1 through all pairs of the zone's
 accepted frames, used or not. Frames carry no time, so to estimate one, multiply `first` - 1 by the
 time between the sensor's pairs, and add the time of its first pair. At one pair a second from
@@ -224,6 +227,8 @@ apply to each zone. Printing the answers is only tested too.
 - That `--frost` never widens a pair's dew margin, and so never turns a `fail` into a `pass`.
 - The wording and layout of results and problems, the choice between exits 0 and 1, and exits 2, 3
   and 141.
+- That exit 4 always has its reason printed, and that a repeated option or a `dew_margin_min` of 0
+  is refused.
 - That the command as a whole doesn't crash. The indexes and conversions outside src/main.stet and
   src/totals.stet are proved safe, but the libraries that read and print aren't covered.
 

@@ -110,8 +110,8 @@ fn print_problems(problems: [Problem]) {
   if Stderr.write(lines) is not :done { fail Failure.write_failed("problems couldn't be listed") }
 }
 
-fn print_alarm(checked: Checks) {
-  lines = report.alarm_reasons(checked)
+fn print_alarm(options: Options, checked: Checks) {
+  lines = report.alarm_reasons(checked, shows_verdicts: not options.excursions)
   if not lines.is_empty() and Stderr.write(lines) is not :done {
     fail Failure.write_failed("the reason for exit 4 couldn't be given")
   }
@@ -148,7 +148,7 @@ fn run(options: Options) -> u8 {
 
   print_results(options, results) catch e { fail Failure.write_failed("{e}") }
   if results.checks is some(checked) and checked.has_alarm() {
-    print_alarm(checked)
+    print_alarm(options, checked)
     return 4
   }
 

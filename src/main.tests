@@ -380,8 +380,11 @@ test "with no excursions only the headings are printed, and no_data still gives 
   with_tool(() => {
     expect check_with("*,50,50,-80,100,0.01", "--csv --excursions --grace 5", "")
       == CommandResult { exit_code: 4, stdout: list_header, stderr: unchecked_line }
-    expect check_with("1,40,,,,", "--excursions", "")
-      == CommandResult { exit_code: 4, stdout: "zone  limit  frame  first  last  pairs  worst\n" }
+    expect check_with("1,40,,,,", "--excursions", "") == CommandResult {
+      exit_code: 4,
+      stdout: "zone  limit  frame  first  last  pairs  worst\n",
+      stderr: no_data_line(1),
+    }
   })
 }
 
@@ -475,7 +478,7 @@ test "--frost changes no heading, and needs no other option" with scenarios {
     }
 
     expect check_with("7,,,-22,-16,3", "--csv --frost --excursions", "")
-      == CommandResult { exit_code: 4, stdout: list_header }
+      == CommandResult { exit_code: 4, stdout: list_header, stderr: no_data_line(7) }
   })
 }
 

@@ -129,9 +129,13 @@ fn check_cell(column: CheckColumn, zone: u16, checks: Checks) -> Text? {
   }
 }
 
-// A line for each reason for an alarm that the results don't show.
-pub fn alarm_reasons(checks: Checks) -> Text {
-  if checks.has_verdict() { "" } else { "no zone was checked against a limit\n" }
+// A line for each reason for an alarm that the results don't show. The list of excursions shows a
+// zone that fails, but not one with no data.
+pub fn alarm_reasons(checks: Checks, shows_verdicts: Bool) -> Text {
+  if not checks.has_verdict() { return "no zone was checked against a limit\n" }
+  if shows_verdicts { return "" }
+  silent = checks.watches.keys().filter(zone => checks.verdict(zone) == :no_data)
+  silent.sorted().map(zone => "zone {zone}: no_data, as it has no used pair\n").join("")
 }
 
 type Quantity = humidity | temperature

@@ -95,6 +95,9 @@ with open("limits", "a") as file:
     file.writelines(f"{zone},40,,,,\n" for zone in reversed(range(65536)))
 rows, _ = run(b"", 4, "--limits", "limits")
 assert rows == [f"{zone},0,0,0,,,,,1013.25,,,,,,,0,no_data" for zone in range(65536)]
+rows, lines = run(b"", 4, "--limits", "limits", "--excursions")
+assert rows == []
+assert lines == [f"zone {zone}: no_data, as it has no used pair" for zone in range(65536)]
 
 # A day of 250 cold vaults. Each is near frost from half past every hour, for half a minute, but
 # never near dew.

@@ -49,5 +49,7 @@ if [ -w /dev/full ]; then
   # So is losing a reason for exit 4, but only if there's one to give on standard error.
   head -n 1 limits > headings
   expect_exit 3 sh -c '"$0" clean --pressure 1000 --limits headings 2> /dev/full' "$PROGRAM"
+  printf '8,,45,,,\n' | cat headings - > silent
+  expect_exit 3 sh -c '"$0" clean --pressure 1000 --limits silent --excursions 2> /dev/full' "$PROGRAM"
   expect_exit 4 sh -c '"$0" clean --pressure 1000 --limits limits 2> /dev/full' "$PROGRAM"
 fi
