@@ -99,9 +99,6 @@ excursions and no verdict. For any other, the verdict is the first that applies:
 If no zone has a verdict, as when a dead logger leaves an empty capture, the exit is 4, and standard
 error ends with the line `no zone was checked against a limit`.
 
-Name each zone that has to report, since `*` can't notice one that's silent. And check the count of
-used pairs, since a sensor that stops at noon can still pass.
-
 `--excursions` prints a row for each excursion, in place of the zones' rows. With the limits above,
 a zone that sends 50%, 82% and 65% at 20 °C gives:
 
@@ -124,6 +121,17 @@ makes every later estimate too early, by the time that it covered.
 With limits, a full day takes 3 to 5 s, and memory doesn't grow with the capture. `--excursions`
 holds the list until the end, at about 80 bytes a row. A day with 4 million excursions takes 4 to
 7 s. One in which every pair begins three has 65 million, and takes 20 to 35 s and 5 GB.
+
+### What a check can miss
+- `*` can't notice a zone that's silent, and gives no verdict for one whose frames were all
+  rejected. So name each zone that has to report.
+- A sensor that stops at noon can still pass, so check the count of used pairs.
+- The grace applies to each excursion, and has no total. With `--grace 5`, a zone that's too damp
+  for five pairs in every six passes.
+- A sensor that's stuck at 0% passes unless there's a minimum humidity.
+- An unused pair's good reading isn't checked, so `partial` can hide an excursion. If the humidity
+  is NaN, a temperature of 45 °C beside it appears nowhere.
+- A damaged frame may be listed under the wrong zone, so its own zone can pass.
 
 ## The frames
 Every number is little-endian.

@@ -83,3 +83,7 @@ These follow the six above. None breaks a stated rule. The limits are `1,40,60,1
 12. **A saved result doesn't say whether `--frost` was given.** With `*,,,,,3`, (70, -18) gives
     `pass` without it and `fail` with it, under the same headings, as the ticket asks. Should a run
     without it warn when it checks a dew margin in air below freezing?
+
+## The owner's answers
+Questions 1, 5, 9, 10 and 11, and the empty capture in 2, were bugs, and are fixed. The rest change
+nothing, and README.md warns of them.
