@@ -78,7 +78,8 @@ point that a row of that pair alone would show. At 0% it has none, and is within
 A temperature that was sent as the half float nearest to a temperature limit is within that limit
 too, since a sensor that's exactly at the limit can send nothing closer. For 21.9 °C it has to send
 21.90625. Lows, highs and worst values still show the reading, so a high of 21.91 can pass a maximum
-of 21.9. The next half float, 21.92, breaks it. Humidities and dew margins get no such allowance.
+of 21.9. The next half float, which shows as 21.92, breaks it. Humidities and dew margins get no
+such allowance.
 
 An *excursion* is a run of a zone's used pairs that break the same limit. It goes on across frames,
 until a used pair is within that limit or the capture ends. Unused pairs and rejected frames neither
@@ -109,14 +110,14 @@ a zone that sends 50%, 82% and 65% at 20 °C gives:
 the limit. Rows go by zone, then `first`, then the file's order of columns. `--grace` and
 `--excursions` both need `--limits`.
 
-A zone whose verdict is `no_data` has no row in that list, so it gets a line on standard error,
-after any problems and in order of zone: `zone 2: no_data, as it has no used pair`.
-
 `first` and `last` place its first and last pairs, counting from 1 through all pairs of the zone's
 accepted frames, used or not. Frames carry no time, so to estimate one, multiply `first` - 1 by the
 time between the sensor's pairs, and add the time of its first pair. At one pair a second from
 midnight, 36001 is 10:00. The pairs of lost or rejected frames aren't counted, so each such frame
 makes every later estimate too early, by the time that it covered.
+
+A zone whose verdict is `no_data` has no excursion, so with `--excursions` it gets a line on
+standard error, after any problems and in order of zone: `zone 2: no_data, as it has no used pair`.
 
 With limits, a full day takes 3 to 5 s, and memory doesn't grow with the capture. `--excursions`
 holds the list until the end, at about 80 bytes a row. A day with 4 million excursions takes 4 to
@@ -217,9 +218,9 @@ apply to each zone. Printing the answers is only tested too.
 ## What's only tested
 - The joins between those parts: that each frame, flagged or not, is passed on to be added up
   (`hand_over` in src/slip.stet, and src/main.stet), that `--frost` reaches the rows and the dew
-  margins, and that the list and the results are then printed, for the stated pressure. The whole
-  command is compared with a plain model, which is a second, simpler version of it, on captures with
-  damaged counts, escapes and end bytes.
+  margins, that the list and the results are then printed, for the stated pressure, and that `main`
+  passes on the exit code. The whole command is compared with a plain model, which is a second,
+  simpler version of it, on captures with damaged counts, escapes and end bytes.
 - Reading the limits file and the grace, choosing between a zone's line and `*`, working out a
   pair's dew margin from its dew point, and merging a zone's excursions into one list in order. The
   plain model checks both reports in CSV, with generated limits, and with `--frost` and without.
