@@ -1,18 +1,10 @@
 // These tests run the real main on a simulated machine.
-import codec
 import sim
 import server/scenarios { CommandResult, run_command, start_command, write_file }
 import ./captures { capture_of, frame_of }
-
-const csv_header = "zone,used_pairs,unused_pairs,clamped_pairs,humidity_percent,temperature_c,"
-  + "dew_point_c,humidity_ratio_g_per_kg,pressure_hpa,dew_point_capped\n"
-
-// Runs a test's commands on a machine that has one clean capture, named day.
-fn with_tool(scene: fn()) {
-  scenarios.run(main, autostart: false, () => {
-    write_file("day", capture_of([frame_of(4, [(50.0, 20.0)])]))
-    scene()
-  })
+import ./end_to_end/runs {
+  checked_header, csv_header, limit_headings, excursion_header, no_data_line, run_on, empty_table,
+  unchecked_line, with_tool,
 }
 
 test "a clean capture gives a table, and lists nothing" with scenarios {
@@ -55,16 +47,10 @@ test "problems are listed in order, and the rest is still reported" with scenari
   })
 }
 
-// Runs the tool on a capture that's given in hex.
-fn csv_for(hex: Str, options: Str = "") -> CommandResult {
-  capture = codec.from_hex(hex.replace(" ", "")) else panic("it should be hex")
-  run_command("- --pressure 1013.25 --csv {options}", input: capture)
-}
-
 test "a sensor's error codes are listed and left out" with scenarios {
   with_tool(() => {
     // The pairs are (50, 20), (-999, 20) and (6552, NaN).
-    expect csv_for("01 00 03 00 40 52 00 4d ce e3 00 4d 66 6e 00 7e c0") == CommandResult {
+    expect run_on("01 00 03 00 40 52 00 4d ce e3 00 4d 66 6e 00 7e c0", "--csv") == CommandResult {
       exit_code: 1,
       stdout: csv_header + "1,1,2,0,50.0,20.00,9.27,7.260,1013.25,no\n",
       stderr: """
@@ -80,7 +66,7 @@ test "a sensor's error codes are listed and left out" with scenarios {
 test "a humidity is clamped as far as -10 and 120, after rounding" with scenarios {
   with_tool(() => {
     // The humidities are 120, 120.0625, -10.046875 and -10.0625.
-    result = csv_for("02 00 04 00 80 57 00 4d 81 57 00 4d 06 c9 00 4d 08 c9 00 4d c0")
+    result = run_on("02 00 04 00 80 57 00 4d 81 57 00 4d 06 c9 00 4d 08 c9 00 4d c0", "--csv")
     expect result == CommandResult {
       exit_code: 1,
       stdout: csv_header + "2,2,2,2,50.0,20.00,9.27,7.260,1013.25,no\n",
@@ -96,11 +82,12 @@ test "a humidity is clamped as far as -10 and 120, after rounding" with scenario
 test "a zone with only an absurd humidity has no results" with scenarios {
   with_tool(() => {
     // Zone 1 has (-5, 20), and zone 2 has (200, 20).
-    expect csv_for("01 00 01 00 00 c5 00 4d c0 02 00 01 00 40 5a 00 4d c0") == CommandResult {
-      exit_code: 1,
-      stdout: csv_header + "1,1,0,1,0.0,20.00,,0.000,1013.25,\n2,0,1,0,,,,,1013.25,\n",
-      stderr: "frame 2, zone 2: pair 1's humidity is 200%, outside -10 to 120\n",
-    }
+    expect run_on("01 00 01 00 00 c5 00 4d c0 02 00 01 00 40 5a 00 4d c0", "--csv")
+      == CommandResult {
+        exit_code: 1,
+        stdout: csv_header + "1,1,0,1,0.0,20.00,,0.000,1013.25,\n2,0,1,0,,,,,1013.25,\n",
+        stderr: "frame 2, zone 2: pair 1's humidity is 200%, outside -10 to 120\n",
+      }
   })
 }
 
@@ -114,7 +101,7 @@ test "a capped dew point is marked, but isn't a problem" with scenarios {
     3,2,0,0,100.0,20.50,20.50,15.171,1013.25,yes
 
     """
-  with_tool(() => expect csv_for(hex) == CommandResult { stdout: csv_header + rows })
+  with_tool(() => expect run_on(hex, "--csv") == CommandResult { stdout: csv_header + rows })
 }
 
 test "an empty capture has no zones" with scenarios {
@@ -144,15 +131,10 @@ test "a pressure outside 300 to 1200 is refused before the capture is read" with
 }
 
 test "pressures of 300 and 1200 are accepted" with scenarios {
-  headings = """
-    zone   used  unused  clamped  humidity  temp  dew point  ratio  pressure  dew point
-          pairs   pairs    pairs         %    °C         °C   g/kg       hPa     capped
-
-    """
   with_tool(() => {
     write_file("empty", "")
     expect run_command("empty --pressure 300 --csv") == CommandResult { stdout: csv_header }
-    expect run_command("empty --pressure 1200") == CommandResult { stdout: headings }
+    expect run_command("empty --pressure 1200") == CommandResult { stdout: empty_table }
   })
 }
 
@@ -213,19 +195,6 @@ test "a reader that goes away ends the tool with 141" with scenarios {
   })
 }
 
-const limit_headings =
-  "zone,humidity_min,humidity_max,temperature_min,temperature_max,dew_margin_min"
-
-const checked_header = csv_header.trim_end()
-  + ",humidity_low,humidity_high,temperature_low,temperature_high,dew_margin_low,excursions,verdict\n"
-
-// Runs the tool with these lines of limits, on a capture that's given in hex.
-fn check_with(lines: Str, options: Str, hex: Str) -> CommandResult {
-  capture = codec.from_hex(hex.replace(" ", "")) else panic("it should be hex")
-  write_file("limits", "{limit_headings}\n{lines}\n")
-  run_command("- --pressure 1013.25 --limits limits {options}", input: capture)
-}
-
 const eventful_day = "01 00 02 00 80 53 00 4d 60 54 00 4d c0"  // (60, 20) and (70, 20)
   + "02 00 01 00 40 52 00 4d c0"                          // (50, 20)
   + "01 00 02 00 00 7e 00 4d 20 55 db dc 4d c0"           // (NaN, 20) and (82, 23)
@@ -245,7 +214,7 @@ test "with limits, a row has its lows, highs and verdict" with scenarios {
 
     """
   with_tool(() => {
-    expect check_with("*,40,60,16,22,", "--csv", eventful_day)
+    expect run_on(eventful_day, "--csv", limits: "*,40,60,16,22,")
       == CommandResult { exit_code: 4, stdout: checked_header + rows, stderr: eventful_problems }
   })
 }
@@ -264,7 +233,7 @@ test "a zone with a problem is partial, and one with no limit has no verdict" wi
 
     """
   with_tool(() => {
-    expect check_with("*,40,60,,,\n4,,,,,", "--csv --grace 1", hex) == CommandResult {
+    expect run_on(hex, "--csv --grace 1", limits: "*,40,60,,,\n4,,,,,") == CommandResult {
       exit_code: 1,
       stdout: checked_header + rows,
       stderr: """
@@ -299,7 +268,7 @@ test "the table has the same columns" with scenarios {
 
     """
   with_tool(() => {
-    expect check_with("*,50,50,,,\n3,,,,,", "", "02 00 01 00 40 52 00 4d c0")
+    expect run_on("02 00 01 00 40 52 00 4d c0", "", limits: "*,50,50,,,\n3,,,,,")
       == CommandResult { stdout: table_text }
   })
 }
@@ -307,7 +276,7 @@ test "the table has the same columns" with scenarios {
 test "limits that are wrong or can't be read are refused before the capture is read"
     with scenarios {
   with_tool(() => {
-    expect check_with("1,40,60,,,\n2,60,40,,,", "--csv", eventful_day) == CommandResult {
+    expect run_on(eventful_day, "--csv", limits: "1,40,60,,,\n2,60,40,,,") == CommandResult {
       exit_code: 2,
       stderr: "dewlog: --limits: line 3: humidity_min is above humidity_max\n",
     }
@@ -320,7 +289,7 @@ test "limits that are wrong or can't be read are refused before the capture is r
 test "the grace is a whole number from 0, and needs limits" with scenarios {
   with_tool(() => {
     for grace in ["-1", "1.5", "1e1", "few"] {
-      result = check_with("*,40,60,,,", "--grace {grace}", "")
+      result = run_on("", "--grace {grace}", limits: "*,40,60,,,")
       expect result.exit_code == 2 and result.stdout == "" and result.stderr.contains("--grace")
     }
 
@@ -328,8 +297,6 @@ test "the grace is a whole number from 0, and needs limits" with scenarios {
       == CommandResult { exit_code: 2, stderr: "dewlog: --grace needs --limits (see --help)\n" }
   })
 }
-
-const list_header = "zone,limit,frame,first,last,pairs,worst\n"
 
 test "the list has each excursion that outlasts the grace" with scenarios {
   (grace, rows) = each(
@@ -341,8 +308,8 @@ test "the list has each excursion that outlasts the grace" with scenarios {
     ("--grace 2", "1,humidity_max,1,2,5,3,82.0\n"),
   )
   with_tool(() => {
-    expect check_with("*,40,60,16,22,", "--csv --excursions {grace}", eventful_day)
-      == CommandResult { exit_code: 4, stdout: list_header + rows, stderr: eventful_problems }
+    expect run_on(eventful_day, "--csv --excursions {grace}", limits: "*,40,60,16,22,")
+      == CommandResult { exit_code: 4, stdout: excursion_header + rows, stderr: eventful_problems }
   })
 }
 
@@ -356,8 +323,8 @@ test "dry air ends an excursion of the dew margin, and ties go by column" with s
 
     """
   with_tool(() => {
-    expect check_with("*,40,60,16,22,\n3,,100,,25,1", "--csv --excursions", hex)
-      == CommandResult { exit_code: 4, stdout: list_header + rows }
+    expect run_on(hex, "--csv --excursions", limits: "*,40,60,16,22,\n3,,100,,25,1")
+      == CommandResult { exit_code: 4, stdout: excursion_header + rows }
   })
 }
 
@@ -371,16 +338,16 @@ test "the list as a table is in order of zone, and as wide as its cells" with sc
 
     """
   with_tool(() => {
-    expect check_with("*,,70,0,,", "--excursions", hex)
+    expect run_on(hex, "--excursions", limits: "*,,70,0,,")
       == CommandResult { exit_code: 4, stdout: table_text }
   })
 }
 
 test "with no excursions only the headings are printed, and no_data still gives 4" with scenarios {
   with_tool(() => {
-    expect check_with("*,50,50,-80,100,0.01", "--csv --excursions --grace 5", "")
-      == CommandResult { exit_code: 4, stdout: list_header, stderr: unchecked_line }
-    expect check_with("1,40,,,,", "--excursions", "") == CommandResult {
+    expect run_on("", "--csv --excursions --grace 5", limits: "*,50,50,-80,100,0.01")
+      == CommandResult { exit_code: 4, stdout: excursion_header, stderr: unchecked_line }
+    expect run_on("", "--excursions", limits: "1,40,,,,") == CommandResult {
       exit_code: 4,
       stdout: "zone  limit  frame  first  last  pairs  worst\n",
       stderr: no_data_line(1),
@@ -410,7 +377,9 @@ test "with --frost, a dew point below freezing is over ice, even in warmer air" 
     4,1,0,0,0.0,-18.00,,0.000,1013.25,
 
     """
-  with_tool(() => expect csv_for(hex, option) == CommandResult { stdout: csv_header + rows })
+  with_tool(
+    () => expect run_on(hex, "--csv {option}") == CommandResult { stdout: csv_header + rows }
+  )
 }
 
 test "a row is over ice or water by its mean vapor, and not by each pair's" with scenarios {
@@ -423,7 +392,7 @@ test "a row is over ice or water by its mean vapor, and not by each pair's" with
 
     """
   with_tool(() => {
-    expect csv_for(hex, option) == CommandResult {
+    expect run_on(hex, "--csv {option}") == CommandResult {
       exit_code: 1,
       stdout: csv_header + rows,
       stderr: "frame 1, zone 5: pair 2's humidity is NaN\n",
@@ -436,12 +405,14 @@ test "with --frost, the margins, excursions, verdict and exit code follow" with 
   hex = "01 00 04 00 00 51 80 cc 60 54 80 cc b0 54 80 cc 00 51 80 cc c0"
   row = "1,4,0,0,56.3,-18.00,-22.16,0.515,1013.25,no,40.0,75.0,-18.00,-18.00,1.18,1,fail\n"
   with_tool(() => {
-    expect check_with("*,,,,,3", "--csv --frost", hex)
+    expect run_on(hex, "--csv --frost", limits: "*,,,,,3")
       == CommandResult { exit_code: 4, stdout: checked_header + row }
-    expect check_with("*,,,,,3", "--csv --frost --excursions", hex)
-      == CommandResult { exit_code: 4, stdout: list_header + "1,dew_margin_min,1,2,3,2,1.18\n" }
+    expect run_on(hex, "--csv --frost --excursions", limits: "*,,,,,3") == CommandResult {
+      exit_code: 4,
+      stdout: excursion_header + "1,dew_margin_min,1,2,3,2,1.18\n",
+    }
 
-    over_water = check_with("*,,,,,3", "--csv", hex)
+    over_water = run_on(hex, "--csv", limits: "*,,,,,3")
     expect over_water.exit_code == 0 and over_water.stdout.ends_with(",3.35,0,pass\n")
   })
 }
@@ -450,7 +421,7 @@ test "a frost point above the air's temperature is capped, and leaves no margin"
   // The pair is (90, -18), whose frost point is -17.25.
   row = "1,1,0,0,90.0,-18.00,-18.00,0.824,1013.25,yes,90.0,90.0,-18.00,-18.00,0.00,1,fail\n"
   with_tool(() => {
-    expect check_with("*,,,,,0.01", "--csv --frost", "01 00 01 00 a0 55 80 cc c0")
+    expect run_on("01 00 01 00 a0 55 80 cc c0", "--csv --frost", limits: "*,,,,,0.01")
       == CommandResult { exit_code: 4, stdout: checked_header + row }
   })
 }
@@ -464,21 +435,16 @@ test "the table follows --frost too" with scenarios {
 }
 
 test "--frost changes no heading, and needs no other option" with scenarios {
-  headings = """
-    zone   used  unused  clamped  humidity  temp  dew point  ratio  pressure  dew point
-          pairs   pairs    pairs         %    °C         °C   g/kg       hPa     capped
-
-    """
   with_tool(() => {
-    expect csv_for("", "--frost") == CommandResult { stdout: csv_header }
-    expect run_command("--frost - --pressure 1013.25") == CommandResult { stdout: headings }
-    expect check_with("7,,,-22,-16,3", "--csv --frost", "") == CommandResult {
+    expect run_on("", "--csv --frost") == CommandResult { stdout: csv_header }
+    expect run_command("--frost - --pressure 1013.25") == CommandResult { stdout: empty_table }
+    expect run_on("", "--csv --frost", limits: "7,,,-22,-16,3") == CommandResult {
       exit_code: 4,
       stdout: checked_header + "7,0,0,0,,,,,1013.25,,,,,,,0,no_data\n",
     }
 
-    expect check_with("7,,,-22,-16,3", "--csv --frost --excursions", "")
-      == CommandResult { exit_code: 4, stdout: list_header, stderr: no_data_line(7) }
+    expect run_on("", "--csv --frost --excursions", limits: "7,,,-22,-16,3")
+      == CommandResult { exit_code: 4, stdout: excursion_header, stderr: no_data_line(7) }
   })
 }
 
@@ -486,11 +452,9 @@ test "the help gives --frost" with scenarios {
   with_tool(() => expect run_command("--help").stdout.contains("--frost"))
 }
 
-const unchecked_line = "no zone was checked against a limit\n"
-
 test "an empty capture isn't a clean day" with scenarios {
   with_tool(() => {
-    expect check_with("*,40,60,,,", "--csv", "")
+    expect run_on("", "--csv", limits: "*,40,60,,,")
       == CommandResult { exit_code: 4, stdout: checked_header, stderr: unchecked_line }
   })
 }
@@ -498,7 +462,7 @@ test "an empty capture isn't a clean day" with scenarios {
 test "limits with only their headings check nothing" with scenarios {
   row = "1,1,0,0,95.0,20.00,19.17,13.941,1013.25,no,95.0,95.0,20.00,20.00,0.83,,\n"
   with_tool(() => {
-    expect check_with("", "--csv", "01 00 01 00 f0 55 00 4d c0")  // (95, 20)
+    expect run_on("01 00 01 00 f0 55 00 4d c0", "--csv", limits: "")  // (95, 20)
       == CommandResult { exit_code: 4, stdout: checked_header + row, stderr: unchecked_line }
   })
 }
@@ -508,9 +472,9 @@ test "either report says after the problems that no zone was checked" with scena
     + "02 00 02 00 40 52 00 4d c0"  // a wrong count
   row = "1,1,0,0,95.0,20.00,19.17,13.941,1013.25,no,95.0,95.0,20.00,20.00,0.83,,\n"
   problem = "frame 2, zone 2: rejected, as a count of 2 needs 12 bytes but it has 8\n"
-  (option, stdout) = each(("", checked_header + row), ("--excursions", Text(list_header)))
+  (option, stdout) = each(("", checked_header + row), ("--excursions", Text(excursion_header)))
   with_tool(() => {
-    expect check_with("1,,,,,\n*,40,60,,,", "--csv {option}", hex)
+    expect run_on(hex, "--csv {option}", limits: "1,,,,,\n*,40,60,,,")
       == CommandResult { exit_code: 4, stdout, stderr: problem + unchecked_line }
   })
 }
@@ -522,11 +486,11 @@ test "a dew margin of zero is refused, however it's written" with scenarios {
   zero = each("0", "0.0", "0.00", "000", "-0", "-0.00", "\"0\"")
   options = each("--csv --frost", "--csv")
   with_tool(() => {
-    expect check_with("*,,,,,{zero}", options, "01 00 01 00 f0 55 80 cc c0")  // (95, -18)
+    expect run_on("01 00 01 00 f0 55 80 cc c0", options, limits: "*,,,,,{zero}")  // (95, -18)
       == CommandResult { exit_code: 2, stderr: "dewlog: --limits: line 2: {margin_range}\n" }
-    expect check_with("1,,,,,0.01\n*,,,,,{zero}", options, "")
+    expect run_on("", options, limits: "1,,,,,0.01\n*,,,,,{zero}")
       == CommandResult { exit_code: 2, stderr: "dewlog: --limits: line 3: {margin_range}\n" }
-    expect check_with("*,50,50,-80,100,{zero}", "{options} --excursions --grace 5", "")
+    expect run_on("", "{options} --excursions --grace 5", limits: "*,50,50,-80,100,{zero}")
       == CommandResult { exit_code: 2, stderr: "dewlog: --limits: line 2: {margin_range}\n" }
   })
 }
@@ -553,8 +517,8 @@ test "an option with a value can't be given twice, and the capture isn't read" w
 test "a flag can be given twice" with scenarios {
   flags = "--csv --frost --excursions"
   with_tool(() => {
-    expect check_with("*,40,60,,,", "{flags} {flags}", "01 00 01 00 40 52 00 4d c0")
-      == CommandResult { stdout: list_header }
+    expect run_on("01 00 01 00 40 52 00 4d c0", "{flags} {flags}", limits: "*,40,60,,,")
+      == CommandResult { stdout: excursion_header }
   })
 }
 
@@ -569,21 +533,22 @@ test "a temperature that's sent as the half float nearest to a limit is within i
     """
   list = "2,temperature_max,2,2,2,1,21.92\n2,temperature_min,2,4,4,1,16.08\n"
   with_tool(() => {
-    expect check_with("*,,,16.1,21.9,", "--csv", hex)
+    expect run_on(hex, "--csv", limits: "*,,,16.1,21.9,")
       == CommandResult { exit_code: 4, stdout: checked_header + rows }
-    expect check_with("*,,,16.1,21.9,", "--csv --excursions", hex)
-      == CommandResult { exit_code: 4, stdout: list_header + list }
+    expect run_on(hex, "--csv --excursions", limits: "*,,,16.1,21.9,")
+      == CommandResult { exit_code: 4, stdout: excursion_header + list }
   })
 }
 
-fn no_data_line(zone: u16) -> Text { "zone {zone}: no_data, as it has no used pair\n" }
-
 test "the list names a silent zone on standard error" with scenarios {
   with_tool(() => {
-    expect check_with("1,40,60,,,\n2,40,60,,,", "--csv --excursions", "01 00 01 00 40 52 00 4d c0")
-      == CommandResult { exit_code: 4, stdout: list_header, stderr: no_data_line(2) }
-    expect check_with("2,50,50,-80,100,0.01", "--csv --excursions", "")
-      == CommandResult { exit_code: 4, stdout: list_header, stderr: no_data_line(2) }
+    expect run_on(
+      "01 00 01 00 40 52 00 4d c0",
+      "--csv --excursions",
+      limits: "1,40,60,,,\n2,40,60,,,",
+    ) == CommandResult { exit_code: 4, stdout: excursion_header, stderr: no_data_line(2) }
+    expect run_on("", "--csv --excursions", limits: "2,50,50,-80,100,0.01")
+      == CommandResult { exit_code: 4, stdout: excursion_header, stderr: no_data_line(2) }
   })
 }
 
@@ -593,13 +558,13 @@ test "zones with no data are named in order after the problems, only with the li
   lines = "*,40,60,,,\n2,40,60,,,\n4,,,,,"
   problem = "frame 2, zone 3: pair 1's humidity is NaN\n"
   with_tool(() => {
-    expect check_with(lines, "--csv --excursions", hex) == CommandResult {
+    expect run_on(hex, "--csv --excursions", limits: lines) == CommandResult {
       exit_code: 4,
-      stdout: list_header,
+      stdout: excursion_header,
       stderr: problem + no_data_line(2) + no_data_line(3),
     }
 
-    rows = check_with(lines, "--csv", hex)
+    rows = run_on(hex, "--csv", limits: lines)
     expect rows.exit_code == 4 and rows.stderr == problem
   })
 }
