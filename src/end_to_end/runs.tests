@@ -1,4 +1,4 @@
-// Runs the real main on a simulated machine, and names the lines that many tests expect of it.
+// Runs the real main on a simulated machine, and holds the inputs and lines that tests share.
 import codec
 import server/scenarios { CommandResult, run_command, write_file }
 import /src/captures { capture_of, frame_of }
@@ -44,3 +44,16 @@ pub const excursion_header = "zone,limit,frame,first,last,pairs,worst\n"
 pub const unchecked_line = "no zone was checked against a limit\n"
 
 pub fn no_data_line(zone: u16) -> Text { "zone {zone}: no_data, as it has no used pair\n" }
+
+// In this capture, zone 1 has excursions, a bad reading and a rejected frame, and zone 2 has none.
+pub const eventful_day = "01 00 02 00 80 53 00 4d 60 54 00 4d c0"  // (60, 20) and (70, 20)
+  + "02 00 01 00 40 52 00 4d c0"                          // (50, 20)
+  + "01 00 02 00 00 7e 00 4d 20 55 db dc 4d c0"           // (NaN, 20) and (82, 23)
+  + "01 00 02 00 40 52 00 4d c0"                          // a wrong count
+  + "01 00 03 00 10 54 00 4d 40 52 00 4d 80 4f 00 4d c0"  // (65, 20), (50, 20) and (30, 20)
+
+pub const eventful_problems = """
+  frame 3, zone 1: pair 1's humidity is NaN
+  frame 4, zone 1: rejected, as a count of 2 needs 12 bytes but it has 8
+
+  """
