@@ -66,6 +66,27 @@ test "with --frost, the margins, excursions, verdict and exit code follow" with 
   })
 }
 
+test "both tables show a margin that only --frost breaks" with scenarios {
+  hex = "01 00 01 00 60 54 80 cc c0"  // (70, -18)
+  zones = """
+    zone   used  unused  clamped  humidity    temp  dew point  ratio  pressure  dew point  humidity  humidity    temp     temp  dew margin  excursions  verdict
+          pairs   pairs    pairs         %      °C         °C   g/kg       hPa     capped     low %    high %  low °C  high °C      low °C
+       1      1       0        0      70.0  -18.00     -19.90  0.641   1013.25         no      70.0      70.0  -18.00   -18.00        1.90           1     fail
+
+    """
+  excursions = """
+    zone           limit  frame  first  last  pairs  worst
+       1  dew_margin_min      1      1     1      1   1.90
+
+    """
+  with_tool(() => {
+    expect run_on(hex, "--frost", limits: "*,,,,,3")
+      == CommandResult { exit_code: 4, stdout: zones }
+    expect run_on(hex, "--frost --excursions", limits: "*,,,,,3")
+      == CommandResult { exit_code: 4, stdout: excursions }
+  })
+}
+
 test "a frost point above the air's temperature is capped, and leaves no margin" with scenarios {
   // The pair is (90, -18), whose frost point is -17.25.
   row = "1,1,0,0,90.0,-18.00,-18.00,0.824,1013.25,yes,90.0,90.0,-18.00,-18.00,0.00,1,fail\n"

@@ -2,7 +2,8 @@
 import server/scenarios { CommandResult, run_command, write_file }
 import /src/captures { capture_of, frame_of }
 import ./runs {
-  csv_header, empty_table, eventful_day, excursion_header, limit_headings, run_on, with_tool,
+  csv_header, empty_table, eventful_day, excursion_header, limit_headings, run_on, unchecked_line,
+  with_tool,
 }
 
 test "the pressure has to be stated, and be a number in range" with scenarios {
@@ -45,6 +46,16 @@ test "limits that are wrong or can't be read are refused before the capture is r
 
     expect run_command("day -p 1000 --limits x")
       == CommandResult { exit_code: 2, stderr: "dewlog: --limits: \"x\": no such file or folder\n" }
+  })
+}
+
+test "a wrong line of limits is reported though the capture is missing" with scenarios {
+  with_tool(() => {
+    write_file("limits", ",,,,,\n{limit_headings}\n7,40,60,,,\n\n07,,,,,\n")
+    expect run_command("missing --pressure 1013.25 --limits limits") == CommandResult {
+      exit_code: 2,
+      stderr: "dewlog: --limits: line 5: zone 7 already has a line\n",
+    }
   })
 }
 
@@ -109,6 +120,15 @@ test "a flag can be given twice" with scenarios {
   with_tool(() => {
     expect run_on("01 00 01 00 40 52 00 4d c0", "{flags} {flags}", limits: "*,40,60,,,")
       == CommandResult { stdout: excursion_header }
+
+    write_file("text", "hello")
+    result =
+      run_command("text -p 1013.25 --excursions --frost --limits limits --frost --excursions")
+    expect result == CommandResult {
+      exit_code: 4,
+      stdout: "zone  limit  frame  first  last  pairs  worst\n",
+      stderr: "frame 1, zone 25960: rejected, as the capture ends inside it\n" + unchecked_line,
+    }
   })
 }
 

@@ -69,3 +69,13 @@ test "a zone with only an absurd humidity has no results" with scenarios {
       }
   })
 }
+
+test "text that's given as a capture is one frame that never ends" with scenarios {
+  with_tool(() => {
+    expect run_command("- --pressure 1013.25 --csv", input: "hello") == CommandResult {
+      exit_code: 1,
+      stdout: csv_header,
+      stderr: "frame 1, zone 25960: rejected, as the capture ends inside it\n",
+    }
+  })
+}

@@ -2,11 +2,13 @@
 import sim
 import server/scenarios { CommandResult, run_command, start_command, write_file }
 import /src/captures { capture_of, frame_of }
-import ./runs { csv_header, with_tool }
+import ./runs { csv_header, limit_headings, with_tool }
 
 test "a capture that can't be read gives no results" with scenarios {
+  options = each("", "--csv --limits limits")
   with_tool(() => {
-    expect run_command("x -p 1000")
+    write_file("limits", "{limit_headings}\n1,40,60,,,\n")
+    expect run_command("x -p 1000 {options}")
       == CommandResult { exit_code: 2, stderr: "dewlog: \"x\": no such file or folder\n" }
   })
 }

@@ -71,6 +71,33 @@ test "a zone that the limits name has a row though it sent nothing" with scenari
   })
 }
 
+test "a table shows a dash for each result that a named zone lacks" with scenarios {
+  table_text = """
+     zone   used  unused  clamped  humidity  temp  dew point  ratio  pressure  dew point  humidity  humidity    temp     temp  dew margin  excursions  verdict
+           pairs   pairs    pairs         %    °C         °C   g/kg       hPa     capped     low %    high %  low °C  high °C      low °C
+        0      0       0        0         -     -          -      -     850.5          -         -         -       -        -           -           0  no_data
+    65535      0       0        0         -     -          -      -     850.5          -         -         -       -        -           -           -        -
+
+    """
+  with_tool(() => {
+    write_file("limits", "{limit_headings}\n65535,,,,,\n0,40,,,,\n")
+    expect run_command("- -p 850.5 --limits limits", input: "x") == CommandResult {
+      exit_code: 4,
+      stdout: table_text,
+      stderr: "frame 1, no zone: rejected, as the capture ends inside it\n",
+    }
+  })
+}
+
+test "limits that can't be broken are accepted, and their zone counts as checked" with scenarios {
+  hex = "01 00 02 00 80 56 40 56 00 c5 00 d5 c0"  // (104, 100) and (-5, -80)
+  row = "1,2,0,2,50.0,10.00,10.00,621.734,1013.25,yes,0.0,100.0,-80.00,100.00,0.00,0,pass\n"
+  with_tool(() => {
+    expect run_on(hex, "--csv", limits: "*,0,100,-80,100,")
+      == CommandResult { stdout: checked_header + row }
+  })
+}
+
 test "a temperature that's sent as the half float nearest to a limit is within it" with scenarios {
   hex = "01 00 02 00 40 52 06 4c 40 52 7a 4d c0"  // 16.09375 and 21.90625 °C
     + "02 00 04 00 40 52 7a 4d 40 52 7b 4d"  // 21.90625, 21.921875,
