@@ -2,7 +2,8 @@
 import server/scenarios { CommandResult, run_command, start_command, write_file }
 import /src/captures { capture_of }
 import /src/main
-import ./model { Model, ZoneModel, dew_point, excursion_rows, limit_names, model_of, saturation }
+import ./model { Model, ZoneModel, dew_point, excursion_rows, model_of, saturation }
+import ./runs { Row, csv_header, limit_headings, no_data_line, number, rows_in, unchecked_line }
 import ./samples {
   Line, NamedZone, Noise, Sent, bounds_of, bytes_of, half_of, limits_line, wire_bytes,
 }
@@ -13,33 +14,38 @@ fn shows(cell: Str, exact: F64, step: F64) -> Bool {
 }
 
 // Checks a row's results against the humidities and temperatures that should have been used.
-fn check_results(cells: [Str], used: [(F64, F64)], frost: Bool) {
+fn check_results(row: Row, used: [(F64, F64)], frost: Bool) {
+  humidity = row["humidity_percent"]
+  temperature = row["temperature_c"]
+  dew = row["dew_point_c"]
+  ratio = row["humidity_ratio_g_per_kg"]
+  capped = row["dew_point_capped"]
+  expect row["pressure_hpa"] == "900"
   if used.is_empty() {
-    expect cells == ["", "", "", "", "900", ""]
+    expect [humidity, temperature, dew, ratio, capped].all(cell => cell == "")
     return
   }
 
   count = F64(used.size)
-  temperature = used.sum(((_, t)) => t) / count
+  mean_temperature = used.sum(((_, t)) => t) / count
   vapor = used.sum(((h, t)) => h / 100.0 * saturation(t)) / count
-  expect shows(cells[0], used.sum(((h, _)) => h) / count, 0.1)
-  expect shows(cells[1], temperature, 0.01)
+  expect shows(humidity, used.sum(((h, _)) => h) / count, 0.1)
+  expect shows(temperature, mean_temperature, 0.01)
   expect if vapor == 0.0 {
-    cells[2] == ""
+    dew == ""
   } else {
-    shows(cells[2], min(dew_point(vapor, frost), temperature), 0.01)
+    shows(dew, min(dew_point(vapor, frost), mean_temperature), 0.01)
   }
 
   expect if vapor >= 900.0 {
-    cells[3] == ""
+    ratio == ""
   } else {
-    shows(cells[3], 621.945 * vapor / (900.0 - vapor), 0.001)
+    shows(ratio, 621.945 * vapor / (900.0 - vapor), 0.001)
   }
 
   // The row's own temperature is the one to compare with, and it was checked above.
-  shown_temperature = cells[1].to_float() else panic("it's a number")
-  is_capped = (dew_point(vapor, frost) * 100.0).round() > (shown_temperature * 100.0).round()
-  expect cells[4..] == ["900", if vapor == 0.0 { "" } else if is_capped { "yes" } else { "no" }]
+  is_capped = (dew_point(vapor, frost) * 100.0).round() > (number(temperature) * 100.0).round()
+  expect capped == if vapor == 0.0 { "" } else if is_capped { "yes" } else { "no" }
 }
 
 fn check_run(result: CommandResult, model: Model) {
@@ -47,12 +53,14 @@ fn check_run(result: CommandResult, model: Model) {
   expect result.stderr.lines().size == model.listed.size
   for index, line in result.stderr.lines() { expect line.starts_with(model.listed[index]) }
 
-  rows = result.stdout.lines()
-  expect rows.size == 1 + model.zones.size
+  rows = rows_in(result.stdout)
+  expect result.stdout.starts_with(csv_header) and rows.size == model.zones.size
   for index, zone in model.zones.keys().sorted() {
+    row = rows[index]
     sums = model.zones[zone]
-    expect rows[1 + index].starts_with("{zone},{sums.used.size},{sums.unused},{sums.clamped},")
-    check_results(rows[1 + index].split(',').list()[4..], sums.used, model.frost)
+    expect row["zone"] == "{zone}" and row["used_pairs"] == "{sums.used.size}"
+    expect row["unused_pairs"] == "{sums.unused}" and row["clamped_pairs"] == "{sums.clamped}"
+    check_results(row, sums.used, model.frost)
   }
 }
 
@@ -127,7 +135,7 @@ test "the command agrees with it on limits, in both reports" (
 
   model = model_of(capture, each(false, true))
   grace = Int(grace_choice) % 4
-  var file = "zone,{limit_names.join(",")}\n", zones = Set.of(model.zones.keys())
+  var file = "{limit_headings}\n", zones = Set.of(model.zones.keys())
   if others is some(line) { file.add(limits_line("*", bounds_of(line, model))) }
   for zone, line in named {
     file.add(limits_line("{zone}", bounds_of(line, model)))
@@ -152,13 +160,13 @@ test "the command agrees with it on limits, in both reports" (
       rows.push(if start is some(row) { "{row},{cells}" } else { "{zone},0,0,0,,,,,900,,{cells}" })
       list.extend(found)
       if cells.ends_with("fail") or cells.ends_with("no_data") { exit_code = 4 }
-      if cells.ends_with("no_data") { silent += "zone {zone}: no_data, as it has no used pair\n" }
+      if cells.ends_with("no_data") { silent += no_data_line(zone) }
     }
 
     var stderr = plain.stderr
     if rows.all(row => row.ends_with(",")) {
       exit_code = 4
-      stderr += "no zone was checked against a limit\n"
+      stderr += unchecked_line
     }
 
     for (option, expected, named_silent) in [("", rows, Text("")), ("--excursions", list, silent)] {

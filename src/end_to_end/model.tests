@@ -33,18 +33,19 @@ pub data ZoneModel {
   points: List<Point> = [],
 }
 
-// A used pair. It has a value in hundredths for each column of limits.
-pub data Point { frame: Int, place: Int, values: List<Int?>, sent_temperature: F16 }
+// A used pair, with its values in hundredths.
+pub data Point {
+  frame: Int,
+  place: Int,
+  humidity: Int,
+  temperature: Int,
+  dew_margin: Int?,
+  raw_temperature: F16,
+}
 
-fn values_of(h: F64, t: F64, frost: Bool) -> List<Int?> {
-  (humidity, temperature) = (hundredths(h), hundredths(t))
-  margin: Int? = if h == 0.0 {
-    none
-  } else {
-    temperature - min(hundredths(dew_point(h / 100.0 * saturation(t), frost)), temperature)
-  }
-
-  [humidity, humidity, temperature, temperature, margin]
+fn dew_margin(h: F64, t: F64, frost: Bool) -> Int? {
+  if h == 0.0 { return none }
+  hundredths(t) - min(hundredths(dew_point(h / 100.0 * saturation(t), frost)), hundredths(t))
 }
 
 fn hundredths(value: F64) -> Int { (value * 100.0).round().to_int() else panic("it's finite") }
@@ -68,14 +69,16 @@ pub fn Model.accept(edit self, zone: u16, pairs: [(F16, F16)]) {
     }
 
     if -10.0 <= h <= 120.0 and -80.0 <= t <= 100.0 {
-      sums.used.push((h.clamp(0.0, 100.0), t))
+      clamped = h.clamp(0.0, 100.0)
+      sums.used.push((clamped, t))
       sums.clamped += Int(h < 0.0 or h > 100.0)
-      values = values_of(h.clamp(0.0, 100.0), t, @frost)
       sums.points.push(Point {
         frame: @frame_count,
         place: sums.used.size + sums.unused,
-        values,
-        sent_temperature: second,
+        humidity: hundredths(clamped),
+        temperature: hundredths(t),
+        dew_margin: dew_margin(clamped, t, @frost),
+        raw_temperature: second,
       })
     } else {
       sums.unused += 1
@@ -139,18 +142,35 @@ fn Model.read_frame(edit self, frame: [u8]) {
   @accept(zone, pairs)
 }
 
-pub const limit_names: List<Text> = [
-  "humidity_min", "humidity_max", "temperature_min", "temperature_max", "dew_margin_min",
-]
+// The columns of the limits file, after the zone. `places` is how many its worst value is shown to.
+pub table Limit   | is_minimum: Bool | places: Int {
+  humidity_min    | true             | 1
+  humidity_max    | false            | 1
+  temperature_min | true             | 2
+  temperature_max | false            | 2
+  dew_margin_min  | true             | 2
+}
+
+// A line's limits, in hundredths. An empty cell has no entry.
+pub type Bounds = Map<Limit, Int>
+
+pub fn Point.value_for(self, limit: Limit) -> Int? {
+  match limit {
+    :humidity_min | :humidity_max => @humidity
+    :temperature_min | :temperature_max => @temperature
+    :dew_margin_min => @dew_margin
+  }
+}
 
 pub fn shown(value: Int?, places: Int) -> Text {
   (F64(value else return "") / 100.0).to_fixed(places)
 }
 
-fn breaks(point: Point, column: Int, bounds: [Int?]) -> Bool {
-  (some(value), some(bound)) = (point.values[column], bounds[column]) else return false
-  if column is 2 | 3 and is_nearest(point.sent_temperature, bound) { return false }
-  if limit_names[column].ends_with("_min") { value < bound } else { value > bound }
+fn breaks(point: Point, limit: Limit, bounds: Bounds) -> Bool {
+  (some(value), some(bound)) = (point.value_for(limit), bounds.get(limit)) else return false
+  is_temperature = limit is :temperature_min | :temperature_max
+  if is_temperature and is_nearest(point.raw_temperature, bound) { return false }
+  if limit.is_minimum { value < bound } else { value > bound }
 }
 
 // Whether neither of a half float's neighbors is nearer to a limit, which is in hundredths.
@@ -163,18 +183,18 @@ fn is_nearest(sent: F16, bound: Int) -> Bool {
 }
 
 // Looks ahead from each pair that begins an excursion, and so finds them in the list's order.
-pub fn excursion_rows(zone: u16, points: [Point], bounds: [Int?], grace: Int) -> List<Text> {
+pub fn excursion_rows(zone: u16, points: [Point], bounds: Bounds, grace: Int) -> List<Text> {
   var rows = List<Text>()
   for at, first in points {
-    for column, name in limit_names {
-      if at > 0 and breaks(points[at - 1], column, bounds) { continue }
+    for limit in Limit.all {
+      if at > 0 and breaks(points[at - 1], limit, bounds) { continue }
       rest = points[at..]
-      run = rest[..rest.find_where(point => not breaks(point, column, bounds)) else rest.size]
+      run = rest[..rest.find_where(point => not breaks(point, limit, bounds)) else rest.size]
       if run.size <= grace { continue }
-      values = run.filter_map(point => point.values[column])
-      worst = if name.ends_with("_min") { values.min() } else { values.max() }
-      places = "{first.frame},{first.place},{run[run.size - 1].place},{run.size}"
-      rows.push("{zone},{name},{places},{shown(worst, if column < 2 { 1 } else { 2 })}")
+      values = run.filter_map(point => point.value_for(limit))
+      worst = if limit.is_minimum { values.min() } else { values.max() }
+      span = "{first.frame},{first.place},{run[run.size - 1].place},{run.size}"
+      rows.push("{zone},{limit.name},{span},{shown(worst, limit.places)}")
     }
   }
 
@@ -182,11 +202,17 @@ pub fn excursion_rows(zone: u16, points: [Point], bounds: [Int?], grace: Int) ->
 }
 
 // The columns that limits add to a zone's row.
-pub fn Model.checked_cells(self, zone: u16, points: [Point], bounds: [Int?], count: Int) -> Text {
-  values = [0, 2, 4].map(column => points.filter_map(point => point.values[column]))
-  humidities = "{shown(values[0].min(), 1)},{shown(values[0].max(), 1)}"
-  degrees = "{shown(values[1].min(), 2)},{shown(values[1].max(), 2)},{shown(values[2].min(), 2)}"
-  if bounds.all(bound => bound is none) { return "{humidities},{degrees},," }
+pub fn Model.checked_cells(self, zone: u16, points: [Point], bounds: Bounds, count: Int) -> Text {
+  humidities = points.map(point => point.humidity)
+  temperatures = points.map(point => point.temperature)
+  extremes = [
+    shown(humidities.min(), 1),
+    shown(humidities.max(), 1),
+    shown(temperatures.min(), 2),
+    shown(temperatures.max(), 2),
+    shown(points.filter_map(point => point.dew_margin).min(), 2),
+  ].join(",")
+  if bounds.is_empty() { return "{extremes},," }
   verdict = if count > 0 {
     "fail"
   } else if points.is_empty() {
@@ -197,5 +223,5 @@ pub fn Model.checked_cells(self, zone: u16, points: [Point], bounds: [Int?], cou
     "pass"
   }
 
-  "{humidities},{degrees},{count},{verdict}"
+  "{extremes},{count},{verdict}"
 }

@@ -3,7 +3,7 @@
 import server/scenarios { run_command, write_file }
 import /src/captures { capture_of, frame_of }
 import /src/main
-import ./runs { limit_headings, unchecked_line }
+import ./runs { checked_header, limit_headings, number, rows_in, unchecked_line }
 import ./samples { Sent, Zone, bytes_of }
 
 // What a zone may send, and the line that it or `*` may have.
@@ -62,23 +62,21 @@ test "--frost changes only dew points below freezing, and never widens a margin"
     ice = run_command("- -p 900 --csv --limits limits --frost", input: input)
     expect ice.stderr == water.stderr and ice.stdout.lines().size == water.stdout.lines().size
     expect ice.exit_code == water.exit_code or ice.exit_code == 4
+    expect ice.stdout.starts_with(checked_header) and water.stdout.starts_with(checked_header)
 
-    names = water.stdout.lines()[0].split(',').list()
-    for at, line in water.stdout.lines() {
-      before = line.split(',').list()
-      after = ice.stdout.lines()[at].split(',').list()
-      for column, name in names {
-        if after[column] == before[column] { continue }
+    rows_over_ice = rows_in(ice.stdout)
+    for at, before in rows_in(water.stdout) {
+      after = rows_over_ice[at]
+      for name, cell in before {
+        if after[name] == cell { continue }
         match name {
           "dew_point_c" | "dew_point_capped" =>
-            expect number(before[6]) < 0.0 and number(after[6]) <= 0.0
-          "dew_margin_low" => expect number(after[column]) < number(before[column])
-          "excursions" | "verdict" => expect after[16] == "fail"
+            expect number(before["dew_point_c"]) < 0.0 and number(after["dew_point_c"]) <= 0.0
+          "dew_margin_low" => expect number(after[name]) < number(cell)
+          "excursions" | "verdict" => expect after["verdict"] == "fail"
           else => panic("--frost changed {name}")
         }
       }
     }
   })
 }
-
-fn number(cell: Str) -> F64 { cell.to_float() else panic("it's a number") }

@@ -24,6 +24,23 @@ pub fn run_on(hex: Str, options: Str, limits: Str? = none) -> CommandResult {
   run_command("{command} {options}", input: capture)
 }
 
+// A row of CSV that the tool printed, with each cell under its heading.
+pub type Row = Map<Text, Text>
+
+pub fn rows_in(output: Str) -> List<Row> {
+  lines = output.lines()
+  headings = lines[0].split(',').list()
+  lines[1..].map(line => {
+    cells = line.split(',').list()
+    expect cells.size == headings.size
+    var row = Map<Text, Text>()
+    for at, heading in headings { row[heading] = cells[at] }
+    row
+  })
+}
+
+pub fn number(cell: Str) -> F64 { cell.to_float() else panic("it's a number") }
+
 pub const limit_headings =
   "zone,humidity_min,humidity_max,temperature_min,temperature_max,dew_margin_min"
 

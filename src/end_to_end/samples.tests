@@ -1,7 +1,7 @@
 // The types that tests generate, and the captures and limits that they stand for.
 import half { F16 }
 import /src/captures { capture_of }
-import ./model { Model, shown }
+import ./model { Bounds, Limit, Model, shown }
 
 // Most bit patterns are absurd as readings, so the first two cases keep to the range of real ones,
 // and the next two are a few half floats either side of a humidity's limits.
@@ -84,33 +84,40 @@ pub type Cell = empty | anywhere(u16) | near(pair: u8, offset: u8)
 pub type Line = [Cell; 5]
 pub type NamedZone = u16 where it <= 3
 
-const lowest_limits = [0, 0, -8000, -8000, 1]
+table lowest_allowed(limit: Limit) -> Int {
+  :humidity_min or :humidity_max       => 0
+  :temperature_min or :temperature_max => -8000
+  :dew_margin_min                      => 1
+}
 
-// Makes a line that's valid. Its limits are in hundredths.
-pub fn bounds_of(line: Line, model: Model) -> List<Int?> {
+// Makes a line that's valid.
+pub fn bounds_of(line: Line, model: Model) -> Bounds {
   points = model.zones.values().flat_map(zone => zone.points)
-  var bounds = List<Int?>()
-  for column, cell in line {
-    bound: Int? = match cell {
+  var bounds = Map<Limit, Int>()
+  for column, limit in Limit.all {
+    bound: Int? = match line[column] {
       :empty => none
       :anywhere(number) => Int(number) % 10_001
       :near(_, _) if points.is_empty() => none
       :near(pair, offset) =>
-        points[Int(pair) % points.size].values[column].map(value => value + Int(offset) % 3 - 1)
+        points[Int(pair) % points.size].value_for(limit).map(value => value + Int(offset) % 3 - 1)
     }
 
-    bounds.push(bound.map(it => it.clamp(lowest_limits[column], 10_000)))
+    if bound is some(value) { bounds[limit] = value.clamp(lowest_allowed(limit), 10_000) }
   }
 
-  for at in [0, 2] {
-    if bounds[at] is some(low) and bounds[at + 1] is some(high) and low > high {
-      bounds.swap(at, at + 1)
-    }
-  }
-
+  put_in_order(edit bounds, :humidity_min, :humidity_max)
+  put_in_order(edit bounds, :temperature_min, :temperature_max)
   bounds
 }
 
-pub fn limits_line(zone: Str, bounds: [Int?]) -> Text {
-  "{zone},{bounds.map(bound => shown(bound, 2)).join(",")}\n"
+fn put_in_order(edit bounds: Bounds, minimum: Limit, maximum: Limit) {
+  (some(one), some(other)) = (bounds.get(minimum), bounds.get(maximum)) else return
+  (low, high) = (min(one, other), max(one, other))
+  bounds[minimum] = low
+  bounds[maximum] = high
+}
+
+pub fn limits_line(zone: Str, bounds: Bounds) -> Text {
+  "{zone},{Limit.all.map(limit => shown(bounds.get(limit), 2)).join(",")}\n"
 }
