@@ -4,14 +4,16 @@ import io
 import system
 import unix { Stderr }
 import ./air { AirPressure, Surface }
+import ./alarm_lines
 import ./checks { Checks, Plan }
-import ./excursion_list
+import ./excursion_rows
 import ./excursions { Grace }
 import ./frames
 import ./limits
-import ./report
+import ./problem_lines
 import ./slip { Splitter }
 import ./survey { Problem, Survey }
+import ./zone_rows
 
 // Reports each zone's dew point and humidity ratio from a capture of sensor frames. Readings and
 // frames that can't be used are listed on standard error.
@@ -106,12 +108,12 @@ fn read_capture(path: Path?, edit results: Survey) -> Bool {
 // The list is part of the output, so unlike a log, it mustn't be lost unnoticed.
 fn print_problems(problems: [Problem]) {
   var lines = ""
-  report.list_problems(problems, edit lines)
+  problem_lines.list_problems(problems, edit lines)
   if Stderr.write(lines) is not :done { fail Failure.write_failed("problems couldn't be listed") }
 }
 
 fn print_alarm(options: Options, checked: Checks) {
-  lines = report.alarm_reasons(checked, shows_verdicts: not options.excursions)
+  lines = alarm_lines.alarm_reasons(checked, shows_verdicts: not options.excursions)
   if not lines.is_empty() and Stderr.write(lines) is not :done {
     fail Failure.write_failed("the reason for exit 4 couldn't be given")
   }
@@ -121,14 +123,16 @@ fn print_results(options: Options, results: Survey) {
   io.with_stdout(add => {
     if options.excursions and results.checks is some(checked) {
       if options.csv {
-        excursion_list.write_csv(checked, add)
+        excursion_rows.write_csv(checked, add)
       } else {
-        excursion_list.write_table(checked, add)
+        excursion_rows.write_table(checked, add)
       }
     } else if options.csv {
-      add(report.as_csv(results.zones, options.pressure, options.cold_surface(), results.checks))
+      add(zone_rows.as_csv(results.zones, options.pressure, options.cold_surface(), results.checks))
     } else {
-      add(report.as_table(results.zones, options.pressure, options.cold_surface(), results.checks))
+      add(
+        zone_rows.as_table(results.zones, options.pressure, options.cold_surface(), results.checks)
+      )
     }
   })
 }

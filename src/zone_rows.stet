@@ -1,12 +1,8 @@
-// Words the results and the problems.
+// Words the zones' rows, as a table or as CSV.
 import csv
 import unicode
 import ./air { AirPressure, Surface }
 import ./checks { Checks }
-import ./frames { Rejection }
-import ./readings { coldest, dampest, driest, hottest }
-import ./slip { Flaw }
-import ./survey { Problem }
 import ./totals { Climate, Totals }
 
 must only panic explicitly
@@ -126,58 +122,5 @@ fn check_cell(column: CheckColumn, zone: u16, checks: Checks) -> Text? {
     :dew_margin_low => "{try watch.extremes?.dew_margin_low}"
     :excursions => "{try watch.excursion_count()}"
     :verdict => Text((try checks.verdict(zone)).word)
-  }
-}
-
-// A line for each reason for an alarm that the results don't show. The list of excursions shows a
-// zone that fails, but not one with no data.
-pub fn alarm_reasons(checks: Checks, shows_verdicts: Bool) -> Text {
-  if not checks.has_verdict() { return "no zone was checked against a limit\n" }
-  if shows_verdicts { return "" }
-  silent = checks.watches.keys().filter(zone => checks.verdict(zone) == :no_data)
-  silent.sorted().map(zone => "zone {zone}: no_data, as it has no used pair\n").join("")
-}
-
-type Quantity = humidity | temperature
-
-// Adds one line for each problem.
-pub fn list_problems(problems: [Problem], edit lines: Text) {
-  for problem in problems {
-    lines.add("frame {problem.frame}, ")
-    if problem.zone is some(zone) { lines.add("zone {zone}: ") } else { lines.add("no zone: ") }
-    match problem.fault {
-      :flawed(flaw) => lines.add("rejected, as {flaw_text(flaw)}\n")
-      :rejected(rejection) => lines.add("rejected, as {rejection_text(rejection)}\n")
-      :bad_reading(index, value) => {
-        quantity: Quantity = if index % 2 == 0 { :humidity } else { :temperature }
-        lines.add("pair {index / 2 + 1}'s {quantity.name} is {value_text(quantity, value)}\n")
-      }
-    }
-  }
-}
-
-table flaw_text(flaw: Flaw) -> Str {
-  :bad_escape => "it has a broken escape"
-  :too_long   => "it's longer than any count allows"
-  :cut_off    => "the capture ends inside it"
-}
-
-fn rejection_text(rejection: Rejection) -> Text {
-  match rejection {
-    :no_header(length) => "it has only {length.with_noun("byte", "bytes")}"
-    :wrong_count(count, length) =>
-      "a count of {count} needs {frames.size_for(count)} bytes but it has {length}"
-  }
-}
-
-fn value_text(quantity: Quantity, value: F32) -> Text {
-  if value.is_nan() { return "NaN" }
-  if not value.is_finite() {
-    return if value > 0.0 { "+infinity" } else { "-infinity" }
-  }
-
-  match quantity {
-    :humidity => "{value}%, outside {F64(driest)} to {F64(dampest)}"
-    :temperature => "{value} °C, outside {F64(coldest)} to {F64(hottest)}"
   }
 }

@@ -1,4 +1,4 @@
-// Words the list of excursions. A day can have millions, so it's written a line at a time.
+// Words the excursions' rows. A day can have millions, so they're written one at a time.
 import ./checks { Checks }
 import ./excursions { Excursion }
 import ./readings { Percent }

@@ -1,0 +1,51 @@
+// Words the list of problems.
+import ./frames { Rejection }
+import ./readings { coldest, dampest, driest, hottest }
+import ./slip { Flaw }
+import ./survey { Problem }
+
+must only panic explicitly
+
+type Quantity = humidity | temperature
+
+// Adds one line for each problem.
+pub fn list_problems(problems: [Problem], edit lines: Text) {
+  for problem in problems {
+    lines.add("frame {problem.frame}, ")
+    if problem.zone is some(zone) { lines.add("zone {zone}: ") } else { lines.add("no zone: ") }
+    match problem.fault {
+      :flawed(flaw) => lines.add("rejected, as {flaw_text(flaw)}\n")
+      :rejected(rejection) => lines.add("rejected, as {rejection_text(rejection)}\n")
+      :bad_reading(index, value) => {
+        quantity: Quantity = if index % 2 == 0 { :humidity } else { :temperature }
+        lines.add("pair {index / 2 + 1}'s {quantity.name} is {value_text(quantity, value)}\n")
+      }
+    }
+  }
+}
+
+table flaw_text(flaw: Flaw) -> Str {
+  :bad_escape => "it has a broken escape"
+  :too_long   => "it's longer than any count allows"
+  :cut_off    => "the capture ends inside it"
+}
+
+fn rejection_text(rejection: Rejection) -> Text {
+  match rejection {
+    :no_header(length) => "it has only {length.with_noun("byte", "bytes")}"
+    :wrong_count(count, length) =>
+      "a count of {count} needs {frames.size_for(count)} bytes but it has {length}"
+  }
+}
+
+fn value_text(quantity: Quantity, value: F32) -> Text {
+  if value.is_nan() { return "NaN" }
+  if not value.is_finite() {
+    return if value > 0.0 { "+infinity" } else { "-infinity" }
+  }
+
+  match quantity {
+    :humidity => "{value}%, outside {F64(driest)} to {F64(dampest)}"
+    :temperature => "{value} °C, outside {F64(coldest)} to {F64(hottest)}"
+  }
+}
