@@ -13,7 +13,7 @@ import ./limits
 import ./problem_lines
 import ./slip { Splitter }
 import ./survey { Problem, Survey }
-import ./zone_rows
+import ./zone_rows { ZoneRows }
 
 // Reports each zone's dew point and humidity ratio from a capture of sensor frames. Readings and
 // frames that can't be used are listed on standard error.
@@ -127,12 +127,9 @@ fn print_results(options: Options, results: Survey) {
       } else {
         excursion_rows.write_table(checked, add)
       }
-    } else if options.csv {
-      add(zone_rows.as_csv(results.zones, options.pressure, options.cold_surface(), results.checks))
     } else {
-      add(
-        zone_rows.as_table(results.zones, options.pressure, options.cold_surface(), results.checks)
-      )
+      rows = ZoneRows(results.zones, options.pressure, options.cold_surface(), results.checks)
+      add(if options.csv { rows.as_csv() } else { rows.as_table() })
     }
   })
 }

@@ -2,125 +2,116 @@
 import csv
 import unicode
 import ./air { AirPressure, Surface }
-import ./checks { Checks }
+import ./checks { Checks, Verdict }
 import ./totals { Climate, Totals }
+import ./watch { Extremes }
 
 must only panic explicitly
 
-table Column     | heading: Str | unit: Str | csv_name: Str {
-  zone           | "zone"       | ""        | "zone"
-  used           | "used"       | "pairs"   | "used_pairs"
-  unused         | "unused"     | "pairs"   | "unused_pairs"
-  clamped        | "clamped"    | "pairs"   | "clamped_pairs"
-  humidity       | "humidity"   | "%"       | "humidity_percent"
-  temperature    | "temp"       | "°C"      | "temperature_c"
-  dew_point      | "dew point"  | "°C"      | "dew_point_c"
-  humidity_ratio | "ratio"      | "g/kg"    | "humidity_ratio_g_per_kg"
-  pressure       | "pressure"   | "hPa"     | "pressure_hpa"
-  capped         | "dew point"  | "capped"  | "dew_point_capped"
+table Column       | heading: Str | unit: Str | csv_name: Str             | needs_limits: Bool {
+  zone             | "zone"       | ""        | "zone"                    | false
+  used             | "used"       | "pairs"   | "used_pairs"              | false
+  unused           | "unused"     | "pairs"   | "unused_pairs"            | false
+  clamped          | "clamped"    | "pairs"   | "clamped_pairs"           | false
+  humidity         | "humidity"   | "%"       | "humidity_percent"        | false
+  temperature      | "temp"       | "°C"      | "temperature_c"           | false
+  dew_point        | "dew point"  | "°C"      | "dew_point_c"             | false
+  humidity_ratio   | "ratio"      | "g/kg"    | "humidity_ratio_g_per_kg" | false
+  pressure         | "pressure"   | "hPa"     | "pressure_hpa"            | false
+  capped           | "dew point"  | "capped"  | "dew_point_capped"        | false
+  humidity_low     | "humidity"   | "low %"   | "humidity_low"            | true
+  humidity_high    | "humidity"   | "high %"  | "humidity_high"           | true
+  temperature_low  | "temp"       | "low °C"  | "temperature_low"         | true
+  temperature_high | "temp"       | "high °C" | "temperature_high"        | true
+  dew_margin_low   | "dew margin" | "low °C"  | "dew_margin_low"          | true
+  excursions       | "excursions" | ""        | "excursions"              | true
+  verdict          | "verdict"    | ""        | "verdict"                 | true
 }
 
-// These follow the others when limits are given.
-table CheckColumn  | heading: Str | unit: Str {
-  humidity_low     | "humidity"   | "low %"
-  humidity_high    | "humidity"   | "high %"
-  temperature_low  | "temp"       | "low °C"
-  temperature_high | "temp"       | "high °C"
-  dew_margin_low   | "dew margin" | "low °C"
-  excursions       | "excursions" | ""
-  verdict          | "verdict"    | ""
-}
-
-pub fn as_table(
-  zones: Map<u16, Totals>,
-  pressure: AirPressure,
-  cold_surface: Surface,
-  checks: Checks? = none,
-) -> Text {
-  more = check_columns(checks)
-  headings: List<List<Text>> = [
-    Column.all.map(column => Text(column.heading)) + more.map(column => Text(column.heading)),
-    Column.all.map(column => Text(column.unit)) + more.map(column => Text(column.unit)),
-  ]
-  unicode.format_table(
-    headings + rows(zones, pressure, cold_surface, checks, missing: "-"),
-    headings[0].map(_ => unicode.Align.right),
-  )
-}
-
-pub fn as_csv(
-  zones: Map<u16, Totals>,
-  pressure: AirPressure,
-  cold_surface: Surface,
-  checks: Checks? = none,
-) -> Text {
-  // Every cell is a number or a name of ours, so none can be taken for a formula.
-  var writer = csv.Writer.for_programs(',', :lf)
-  writer.write_row(
-    Column.all.map(column => Text(column.csv_name))
-      + check_columns(checks).map(column => Text(column.name))
-  )
-  for row in rows(zones, pressure, cold_surface, checks, missing: "") { writer.write_row(row) }
-  writer.take_text()
-}
-
-fn check_columns(checks: Checks?) -> List<CheckColumn> {
-  if checks is none { [] } else { CheckColumn.all.map(column => column) }
-}
-
-fn rows(
-  zones: Map<u16, Totals>,
-  pressure: AirPressure,
-  cold_surface: Surface,
-  checks: Checks?,
-  missing: Str,
-) -> List<List<Text>> {
-  numbers = if checks is some(given) { given.watches.keys() } else { zones.keys() }
-  numbers.sorted().map(zone => {
-    sums = zones.get(zone) else Totals()  // A zone that the limits name may have sent nothing.
-    climate = sums.climate(pressure, cold_surface)
-    var cells =
-      Column.all.map(column => cell(column, zone, sums, climate, pressure) else Text(missing))
-    if checks is some(given) {
-      for column in CheckColumn.all {
-        cells.push(check_cell(column, zone, given) else Text(missing))
-      }
-    }
-
-    cells
-  })
-}
-
-fn cell(
-  column: Column,
+// One zone's results. Only limits give it the last three.
+data Row {
   zone: u16,
   sums: Totals,
   climate: Climate?,
-  pressure: AirPressure,
-) -> Text? {
-  match column {
-    :zone => "{zone}"
-    :used => "{sums.used}"
-    :unused => "{sums.unused}"
-    :clamped => "{sums.clamped}"
-    :humidity => "{try climate?.humidity}"
-    :temperature => "{try climate?.temperature}"
-    :dew_point => "{try climate?.dew_point?.celsius}"
-    :humidity_ratio => (try climate?.humidity_ratio).to_fixed(3)
-    :pressure => "{pressure}"
-    :capped => if try climate?.dew_point?.is_capped { "yes" } else { "no" }
-  }
+  extremes: Extremes? = none,
+  excursion_count: Int? = none,
+  verdict: Verdict? = none,
 }
 
-fn check_cell(column: CheckColumn, zone: u16, checks: Checks) -> Text? {
-  watch = checks.watches.get(zone) else panic("a zone with a row has a watch")
+// The pressure is the same in every row, so it's worded once.
+pub type ZoneRows { columns: List<Column>, rows: List<Row>, pressure: Text }
+
+pub fn ZoneRows.new(
+  zones: Map<u16, Totals>,
+  pressure: AirPressure,
+  cold_surface: Surface,
+  checks: Checks? = none,
+) -> ZoneRows {
+  checked = checks else return ZoneRows {
+    columns: Column.all.filter(column => not column.needs_limits),
+    rows: zones.keys().sorted().map(zone => Row(zones, zone, pressure, cold_surface)),
+    pressure: "{pressure}",
+  }
+
+  rows = checked.watches.keys().sorted().map(zone => Row {
+    ..Row(zones, zone, pressure, cold_surface),
+    extremes: checked.watches[zone].extremes,
+    excursion_count: checked.watches[zone].excursion_count(),
+    verdict: checked.verdict(zone),
+  })
+
+  ZoneRows { columns: Column.all.map(column => column), rows, pressure: "{pressure}" }
+}
+
+fn Row.new(
+  zones: Map<u16, Totals>,
+  zone: u16,
+  pressure: AirPressure,
+  cold_surface: Surface,
+) -> Row {
+  sums = zones.get(zone) else Totals()  // A zone that the limits name may have sent nothing.
+  Row { zone, sums, climate: sums.climate(pressure, cold_surface) }
+}
+
+pub fn ZoneRows.as_table(self) -> Text {
+  var lines: List<List<Text>> = [
+    @columns.map(column => Text(column.heading)),
+    @columns.map(column => Text(column.unit)),
+  ]
+  for row in @rows { lines.push(@cells(row, missing: "-")) }
+  unicode.format_table(lines, @columns.map(_ => unicode.Align.right))
+}
+
+pub fn ZoneRows.as_csv(self) -> Text {
+  // Every cell is a number or a name of ours, so none can be taken for a formula.
+  var writer = csv.Writer.for_programs(',', :lf)
+  writer.write_row(@columns.map(column => Text(column.csv_name)))
+  for row in @rows { writer.write_row(@cells(row, missing: "")) }
+  writer.take_text()
+}
+
+fn ZoneRows.cells(self, row: Row, missing: Str) -> List<Text> {
+  @columns.map(column => @cell(row, column) else Text(missing))
+}
+
+fn ZoneRows.cell(self, row: Row, column: Column) -> Text? {
   match column {
-    :humidity_low => "{try watch.extremes?.humidity_low}"
-    :humidity_high => "{try watch.extremes?.humidity_high}"
-    :temperature_low => "{try watch.extremes?.temperature_low}"
-    :temperature_high => "{try watch.extremes?.temperature_high}"
-    :dew_margin_low => "{try watch.extremes?.dew_margin_low}"
-    :excursions => "{try watch.excursion_count()}"
-    :verdict => Text((try checks.verdict(zone)).word)
+    :zone => "{row.zone}"
+    :used => "{row.sums.used}"
+    :unused => "{row.sums.unused}"
+    :clamped => "{row.sums.clamped}"
+    :humidity => "{try row.climate?.humidity}"
+    :temperature => "{try row.climate?.temperature}"
+    :dew_point => "{try row.climate?.dew_point?.celsius}"
+    :humidity_ratio => (try row.climate?.humidity_ratio).to_fixed(3)
+    :pressure => @pressure
+    :capped => if try row.climate?.dew_point?.is_capped { "yes" } else { "no" }
+    :humidity_low => "{try row.extremes?.humidity_low}"
+    :humidity_high => "{try row.extremes?.humidity_high}"
+    :temperature_low => "{try row.extremes?.temperature_low}"
+    :temperature_high => "{try row.extremes?.temperature_high}"
+    :dew_margin_low => "{try row.extremes?.dew_margin_low}"
+    :excursions => "{try row.excursion_count}"
+    :verdict => Text((try row.verdict).word)
   }
 }

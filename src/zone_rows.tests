@@ -10,7 +10,7 @@ fn sample_zones() -> Map<u16, Totals> {
 }
 
 test "the table" {
-  expect as_table(sample_zones(), 1013.25, :water) == """
+  expect ZoneRows(sample_zones(), 1013.25, :water).as_table() == """
     zone   used  unused  clamped  humidity   temp  dew point   ratio  pressure  dew point
           pairs   pairs    pairs         %     °C         °C    g/kg       hPa     capped
        4      1       0        0      50.0  20.00       9.27   7.260   1013.25         no
@@ -22,7 +22,7 @@ test "the table" {
 }
 
 test "the lines for a spreadsheet" {
-  lines = as_csv(sample_zones(), 800.0, :water).lines()
+  lines = ZoneRows(sample_zones(), 800.0, :water).as_csv().lines()
   expect lines[0].starts_with("zone,used_pairs,") and lines[0].split(',').count() == 10
   expect lines[1..] == [
     "4,1,0,0,50.0,20.00,9.27,9.224,800,no",
