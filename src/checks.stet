@@ -8,8 +8,9 @@ import ./watch { Watch }
 
 must only panic explicitly
 
-// What the operator asked for. The list of excursions is only kept if it's going to be printed.
-pub data Plan { limits: Limits, grace: Grace, keeps_list: Bool, cold_surface: Surface }
+// What the operator asked for. With `reports_excursions`, each excursion is kept, to be printed in
+// place of the zones' rows.
+pub data Plan { limits: Limits, grace: Grace, reports_excursions: Bool, cold_surface: Surface }
 
 pub table Verdict | word: Str | is_alarm: Bool {
   failed          | "fail"    | true
@@ -24,7 +25,7 @@ pub type Checks {
   pub readonly listed: Set<u16> = Set(),  // Each zone that a problem was listed under.
 }
   claim every zone, zone_watch in @watches {
-    zone_watch.follows(@plan.limits.rules_for(zone), @plan.grace, @plan.keeps_list)
+    zone_watch.follows(@plan.limits.rules_for(zone), @plan.grace, @plan.reports_excursions)
   }
 
 pub fn Checks.new(take plan: Plan) -> Checks {
@@ -38,7 +39,9 @@ pub fn Checks.new(take plan: Plan) -> Checks {
   Checks { plan, watches }
 }
 
-fn Plan.new_watch(self, zone: u16) -> Watch { Watch(@limits.rules_for(zone), @grace, @keeps_list) }
+fn Plan.new_watch(self, zone: u16) -> Watch {
+  Watch(@limits.rules_for(zone), @grace, @reports_excursions)
+}
 
 // Humidities and temperatures alternate in `readings`.
 pub fn Checks.add_accepted(edit self, frame: Int, zone: u16, readings: [F32]) {

@@ -7,7 +7,7 @@ fn sample_checks(grace: Grace) -> Checks {
   Checks(Plan {
     limits: Limits { named, others: rules },
     grace,
-    keeps_list: false,
+    reports_excursions: false,
     cold_surface: :water,
   })
 }

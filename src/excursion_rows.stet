@@ -10,14 +10,14 @@ type Column = zone | limit | frame | first | last | pairs | worst
 
 // Every cell is a number or a name of ours, so none needs quotes.
 pub fn write_csv<E>(checks: Checks, write: fn([u8]) fails E) {
-  require checks.plan.keeps_list
+  require checks.plan.reports_excursions
 
   write_lines(checks, ",", Column.all.map(_ => 0), write)
 }
 
 // It's laid out as the zones' table is.
 pub fn write_table<E>(checks: Checks, write: fn([u8]) fails E) {
-  require checks.plan.keeps_list
+  require checks.plan.reports_excursions
 
   var widths = Column.all.map(column => column.name.size), cell = ""
   for zone, watch in checks.watches {
@@ -33,7 +33,7 @@ pub fn write_table<E>(checks: Checks, write: fn([u8]) fails E) {
 }
 
 fn write_lines<E>(checks: Checks, separator: Str, widths: [Int], write: fn([u8]) fails E) {
-  require checks.plan.keeps_list and widths.size == Column.all.size
+  require checks.plan.reports_excursions and widths.size == Column.all.size
 
   write(Column.all.map(column => column.name.pad_start(widths[Int(column)])).join(separator) + "\n")
   var line = "", cell = ""

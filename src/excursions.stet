@@ -15,12 +15,12 @@ pub type Grace = Int where it >= 0, "has to be a whole number from 0"
 // `first` and `last` count from 1 through all of the zone's pairs, and `pairs` only the used ones.
 pub data Excursion { limit: Limit, frame: Int, first: Int, last: Int, pairs: Int, worst: Level }
 
-// Unless `keeps_list` is set it only counts the excursions, and so its memory doesn't grow.
+// Unless `reports_excursions` is set it only counts the excursions, and so its memory doesn't grow.
 pub type Tracker {
   pub readonly rule: ProofOnly<Rule>,  // As the limits file gives it.
   applied: Rule,
   pub readonly grace: Grace,
-  pub readonly keeps_list: Bool,
+  pub readonly reports_excursions: Bool,
   pub readonly sent: ProofOnly<List<Sent>> = proof_only([]),  // Every pair so far.
   place: Int = 0,                                             // The latest pair's.
   open: Excursion? = none,
@@ -31,14 +31,14 @@ pub type Tracker {
   claim @place == @sent.size and 0 <= @ended_count <= @place - Int(@open is not none)
   claim @open.map(excursion => run_of(excursion)) == open_run(@rule, @sent)
   claim @ended_count == past_grace(ended_runs(@rule, @sent), @grace).size
-  claim if @keeps_list {
+  claim if @reports_excursions {
     runs_of(@ended) == past_grace(ended_runs(@rule, @sent), @grace)
   } else {
     @ended.is_empty()
   }
 
-pub fn Tracker.new(rule: Rule, grace: Grace, keeps_list: Bool) -> Tracker {
-  Tracker { rule: proof_only(rule), applied: as_applied(rule), grace, keeps_list }
+pub fn Tracker.new(rule: Rule, grace: Grace, reports_excursions: Bool) -> Tracker {
+  Tracker { rule: proof_only(rule), applied: as_applied(rule), grace, reports_excursions }
 }
 
 // A sensor that's exactly at a temperature limit sends the nearest half float. If that rounds to
@@ -53,7 +53,9 @@ fn as_applied(rule: Rule) -> Rule {
 // Takes the zone's next pair, which is none if it's unused.
 pub fn Tracker.add(edit self, frame: Int, pair: Pair?) {
   claim @sent == old @sent + [Sent { frame, pair }]
-  claim @rule == old @rule and @grace == old @grace and @keeps_list == old @keeps_list
+  claim @rule == old @rule
+    and @grace == old @grace
+    and @reports_excursions == old @reports_excursions
 
   @sent = proof_only(@sent + [Sent { frame, pair }])
   @place += 1
@@ -61,7 +63,7 @@ pub fn Tracker.add(edit self, frame: Int, pair: Pair?) {
   level = breach(@applied, used) else {
     if outlasting(@open, @grace) is some(excursion) {
       @ended_count += 1
-      if @keeps_list { @ended.push(excursion) }
+      if @reports_excursions { @ended.push(excursion) }
     }
 
     @open = none
@@ -92,7 +94,7 @@ pub fn Tracker.count(self) -> Int {
 }
 
 pub fn Tracker.list(self) -> List<Excursion> {
-  require @keeps_list
+  require @reports_excursions
   claim runs_of(result) == past_grace(runs_in(@rule, @sent), @grace)
 
   if outlasting(@open, @grace) is some(excursion) { @ended + [excursion] } else { @ended }

@@ -4,8 +4,8 @@ import ./pairs { used_pair }
 const unused: F32 = 999.0
 
 // Each humidity is sent at 20 °C, two to a frame.
-fn tracker_of(rule: Rule, grace: Grace, keeps_list: Bool, humidities: [F32]) -> Tracker {
-  var tracker = Tracker(rule, grace, keeps_list)
+fn tracker_of(rule: Rule, grace: Grace, reports_excursions: Bool, humidities: [F32]) -> Tracker {
+  var tracker = Tracker(rule, grace, reports_excursions)
   for at, humidity in humidities { tracker.add(1 + at / 2, used_pair(humidity, 20.0, :water)) }
   tracker
 }

@@ -55,7 +55,7 @@ fn read_plan(options: Options) -> Plan? {
   Plan {
     limits: given,
     grace: options.grace else 0,
-    keeps_list: options.excursions,
+    reports_excursions: options.excursions,
     cold_surface: options.cold_surface(),
   }
 }
@@ -96,7 +96,7 @@ fn read_capture(path: Path?, edit results: Survey) -> Bool {
     }
 
     if not problems.is_empty() {
-      print_problems(problems)
+      print_to_stderr(problem_lines.text(problems), if_lost: "problems couldn't be listed")
       problems.clear()
       is_clean = false
     }
@@ -105,23 +105,16 @@ fn read_capture(path: Path?, edit results: Survey) -> Bool {
   }
 }
 
-// The list is part of the output, so unlike a log, it mustn't be lost unnoticed.
-fn print_problems(problems: [Problem]) {
-  var lines = ""
-  problem_lines.list_problems(problems, edit lines)
-  if Stderr.write(lines) is not :done { fail Failure.write_failed("problems couldn't be listed") }
-}
-
-fn print_alarm(options: Options, checked: Checks) {
-  lines = alarm_lines.alarm_reasons(checked, shows_verdicts: not options.excursions)
+// These lines are part of the output, so unlike a log, they mustn't be lost unnoticed.
+fn print_to_stderr(lines: Str, if_lost: Str) {
   if not lines.is_empty() and Stderr.write(lines) is not :done {
-    fail Failure.write_failed("the reason for exit 4 couldn't be given")
+    fail Failure.write_failed(if_lost)
   }
 }
 
 fn print_results(options: Options, results: Survey) {
   io.with_stdout(add => {
-    if options.excursions and results.checks is some(checked) {
+    if results.checks is some(checked) and checked.plan.reports_excursions {
       if options.csv {
         excursion_rows.write_csv(checked, add)
       } else {
@@ -149,7 +142,7 @@ fn run(options: Options) -> u8 {
 
   print_results(options, results) catch e { fail Failure.write_failed("{e}") }
   if results.checks is some(checked) and checked.has_alarm() {
-    print_alarm(options, checked)
+    print_to_stderr(alarm_lines.text(checked), if_lost: "the reason for exit 4 couldn't be given")
     return 4
   }
 

@@ -8,8 +8,9 @@ must only panic explicitly
 
 type Quantity = humidity | temperature
 
-// Adds one line for each problem.
-pub fn list_problems(problems: [Problem], edit lines: Text) {
+// Gives one line for each problem.
+pub fn text(problems: [Problem]) -> Text {
+  var lines = ""
   for problem in problems {
     lines.add("frame {problem.frame}, ")
     if problem.zone is some(zone) { lines.add("zone {zone}: ") } else { lines.add("no zone: ") }
@@ -22,6 +23,8 @@ pub fn list_problems(problems: [Problem], edit lines: Text) {
       }
     }
   }
+
+  lines
 }
 
 table flaw_text(flaw: Flaw) -> Str {

@@ -1,8 +1,4 @@
-fn line_for(zone: u16?, fault: survey.Fault) -> Text {
-  var lines = ""
-  list_problems([Problem { frame: 3, zone, fault }], edit lines)
-  lines
-}
+fn line_for(zone: u16?, fault: survey.Fault) -> Text { text([Problem { frame: 3, zone, fault }]) }
 
 test line_for {
   7, :bad_reading(0, F32.nan())       => "frame 3, zone 7: pair 1's humidity is NaN\n"

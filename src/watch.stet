@@ -23,10 +23,10 @@ pub type Watch {
   claim every tracker in @trackers { tracker.sent == @sent }
   claim are_extremes_of(@extremes, @sent)
 
-pub fn Watch.new(rules: [Rule], grace: Grace, keeps_list: Bool) -> Watch {
-  claim result.follows(rules, grace, keeps_list) and result.sent.size == 0
+pub fn Watch.new(rules: [Rule], grace: Grace, reports_excursions: Bool) -> Watch {
+  claim result.follows(rules, grace, reports_excursions) and result.sent.size == 0
 
-  Watch { trackers: rules.map(rule => Tracker(rule, grace, keeps_list)) }
+  Watch { trackers: rules.map(rule => Tracker(rule, grace, reports_excursions)) }
 }
 
 // Takes the zone's next pair, which is none if it's unused.
@@ -36,7 +36,9 @@ pub fn Watch.add(edit self, frame: Int, pair: Pair?) {
   claim @trackers.size == (old @trackers).size
   claim every at, tracker in @trackers {
     was = (old @trackers)[at]
-    tracker.rule == was.rule and tracker.grace == was.grace and tracker.keeps_list == was.keeps_list
+    tracker.rule == was.rule
+      and tracker.grace == was.grace
+      and tracker.reports_excursions == was.reports_excursions
   }
 
   @sent = proof_only(@sent + [Sent { frame, pair }])
@@ -83,16 +85,18 @@ pub fn Watch.excursion_count(self) -> Int? {
 
 // The sort is stable, so those that begin together stay in the order of the file's columns.
 pub fn Watch.excursions(self) -> List<Excursion> {
-  require @trackers.all(tracker => tracker.keeps_list)
+  require @trackers.all(tracker => tracker.reports_excursions)
 
   var all = @trackers.flat_map(tracker => tracker.list())
   all.sort_by_int(excursion => excursion.first)
   all
 }
 
-pub spec fn Watch.follows(self, rules: [Rule], grace: Int, keeps_list: Bool) -> Bool {
+pub spec fn Watch.follows(self, rules: [Rule], grace: Int, reports_excursions: Bool) -> Bool {
   @trackers.size == rules.size and every at, tracker in @trackers {
-    tracker.rule == rules[at] and tracker.grace == grace and tracker.keeps_list == keeps_list
+    tracker.rule == rules[at]
+      and tracker.grace == grace
+      and tracker.reports_excursions == reports_excursions
   }
 }
 
