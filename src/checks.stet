@@ -10,7 +10,7 @@ must only panic explicitly
 
 // What the operator asked for. With `reports_excursions`, each excursion is kept, to be printed in
 // place of the zones' rows.
-pub data Plan { limits: Limits, grace: Grace, reports_excursions: Bool, cold_surface: Surface }
+pub data Plan { limits: Limits, grace: Grace, reports_excursions: Bool }
 
 pub table Verdict | word: Str | is_alarm: Bool {
   failed          | "fail"    | true
@@ -44,10 +44,16 @@ fn Plan.new_watch(self, zone: u16) -> Watch {
 }
 
 // Humidities and temperatures alternate in `readings`.
-pub fn Checks.add_accepted(edit self, frame: Int, zone: u16, readings: [F32]) {
+pub fn Checks.add_accepted(
+  edit self,
+  frame: Int,
+  zone: u16,
+  readings: [F32],
+  cold_surface: Surface,
+) {
   claim identical(@plan, old @plan) and @watches.has(zone)
   claim @sent_by(zone)
-    == (old self).sent_by(zone) + sent_in(frame, readings, readings.size / 2, @plan.cold_surface)
+    == (old self).sent_by(zone) + sent_in(frame, readings, readings.size / 2, cold_surface)
   claim every other: u16 {
     other == zone or identical(@watches.get(other), (old @watches).get(other))
   }
@@ -59,7 +65,7 @@ pub fn Checks.add_accepted(edit self, frame: Int, zone: u16, readings: [F32]) {
 
   edit zone_watch = @watches.get_or_insert_by(zone, () => @plan.new_watch(zone))
   for at in 0..readings.size / 2 {
-    pair = used_pair(readings[2 * at], readings[2 * at + 1], @plan.cold_surface)
+    pair = used_pair(readings[2 * at], readings[2 * at + 1], cold_surface)
     if pair is none { _ = @listed.add(zone) }
     zone_watch.add(frame, pair)
   }

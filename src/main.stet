@@ -36,10 +36,6 @@ Options is cli.Cli {
   grace as "--grace N"
 }
 
-fn Options.cold_surface(self) -> Surface {
-  if @frost { :ice } else { :water }
-}
-
 type Failure = wrong_limits(Text) | read_failed(Text) | write_failed(Text)
 
 // Returns none if no limits were given.
@@ -52,12 +48,7 @@ fn read_plan(options: Options) -> Plan? {
     fail Failure.wrong_limits("line {wrong.number}: {wrong.reason}")
   }
 
-  Plan {
-    limits: given,
-    grace: options.grace else 0,
-    reports_excursions: options.excursions,
-    cold_surface: options.cold_surface(),
-  }
+  Plan { limits: given, grace: options.grace else 0, reports_excursions: options.excursions }
 }
 
 // Returns whether all of the capture could be used.
@@ -121,7 +112,7 @@ fn print_results(options: Options, results: Survey) {
         excursion_rows.write_table(checked, add)
       }
     } else {
-      rows = ZoneRows(results.zones, options.pressure, options.cold_surface(), results.checks)
+      rows = ZoneRows(results, options.pressure)
       add(if options.csv { rows.as_csv() } else { rows.as_table() })
     }
   })
@@ -135,7 +126,8 @@ fn run(options: Options) -> u8 {
       and if checked.is_all_clear() { result <= 1 } else { result == 4 }
   }
 
-  var results = Survey(read_plan(options))
+  cold_surface: Surface = if options.frost { :ice } else { :water }
+  var results = Survey(cold_surface, read_plan(options))
   is_clean = read_capture(options.capture.path(), edit results) catch io.Error(e) {
     fail Failure.read_failed("{e}")
   }

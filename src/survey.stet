@@ -18,6 +18,7 @@ pub type Fault =
 pub data Problem { frame: Int, zone: u16?, fault: Fault }
 
 pub type Survey {
+  pub readonly cold_surface: Surface,  // For every dew point, in a row or in a dew margin.
   pub readonly zones: Map<u16, Totals> = Map(),
   pub readonly checks: Checks? = none,  // It's none if no limits were given.
   pub readonly frame_count: Int = 0,
@@ -26,12 +27,12 @@ pub type Survey {
 }
   claim @frame_count == @seen.size
   claim are_totals_of(@zones, @seen)
-  claim if @checks is some(checks) { are_checks_of(checks, @seen) }
+  claim if @checks is some(checks) { are_checks_of(checks, @seen, @cold_surface) }
 
-pub fn Survey.new(plan: Plan? = none) -> Survey {
-  claim (result.checks is none) == (plan is none)
+pub fn Survey.new(cold_surface: Surface, plan: Plan? = none) -> Survey {
+  claim result.cold_surface == cold_surface and (result.checks is none) == (plan is none)
 
-  Survey { checks: plan.map(given => Checks(given)) }
+  Survey { cold_surface, checks: plan.map(given => Checks(given)) }
 }
 
 pub fn Survey.add_frame(edit self, bytes: [u8], flaw: Flaw?, edit problems: List<Problem>) {
@@ -74,7 +75,7 @@ pub fn Survey.add_frame(edit self, bytes: [u8], flaw: Flaw?, edit problems: List
   }
 
   // The checks keep their plan, and know of just the zones that something was listed under.
-  claim (@checks is none) == (old @checks is none)
+  claim @cold_surface == old @cold_surface and (@checks is none) == (old @checks is none)
   claim if @checks is some(checks) and old @checks is some(before) {
     identical(checks.plan, before.plan) and every zone: u16 {
       checks.listed.has(zone)
@@ -100,7 +101,9 @@ pub fn Survey.add_frame(edit self, bytes: [u8], flaw: Flaw?, edit problems: List
   frames.decode(frame.payload, edit @readings)
   edit zone_totals = @zones.get_or_insert(frame.zone, Totals())
   add_pairs(@readings, @frame_count, frame.zone, edit zone_totals, edit problems)
-  if edit @checks is some(checks) { checks.add_accepted(@frame_count, frame.zone, @readings) }
+  if edit @checks is some(checks) {
+    checks.add_accepted(@frame_count, frame.zone, @readings, @cold_surface)
+  }
 }
 
 fn add_pairs(
@@ -163,11 +166,11 @@ spec fn zone_sums(cuts: [Cut], zone: u16) -> Sums {
 }
 
 // Whether just the zones that are named or have a sound frame are checked, each on its own pairs.
-pub spec fn are_checks_of(checks: Checks, cuts: [Cut]) -> Bool {
+pub spec fn are_checks_of(checks: Checks, cuts: [Cut], cold_surface: Surface) -> Bool {
   every zone: u16 {
     checks.watches.has(zone)
         == (checks.plan.limits.named.has(zone) or cuts.any(cut => is_sound_for(cut, zone)))
-      and checks.sent_by(zone) == zone_pairs(cuts, zone, checks.plan.cold_surface)
+      and checks.sent_by(zone) == zone_pairs(cuts, zone, cold_surface)
   }
 }
 

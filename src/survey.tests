@@ -1,7 +1,7 @@
 import ./captures { frame_of }
 
 fn survey_of(sent: [List<u8>]) -> (Survey, List<Problem>) {
-  var survey = Survey(), problems = List<Problem>()
+  var survey = Survey(:water), problems = List<Problem>()
   for bytes in sent { survey.add_frame(bytes, none, edit problems) }
   (survey, problems)
 }
@@ -43,7 +43,7 @@ test "a frame with the wrong count adds nothing, not even its zone" {
 }
 
 test "a frame with a flaw adds nothing, even if its count agrees" (flaw: Flaw) {
-  var survey = Survey(), problems = List<Problem>()
+  var survey = Survey(:water), problems = List<Problem>()
   survey.add_frame(frame_of(3, [(50.0, 20.0)]), flaw, edit problems)
   expect survey.zones.is_empty()
   expect problems == [Problem { frame: 1, zone: 3, fault: :flawed(flaw) }]

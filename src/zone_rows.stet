@@ -1,8 +1,9 @@
 // Words the zones' rows, as a table or as CSV.
 import csv
 import unicode
-import ./air { AirPressure, Surface }
-import ./checks { Checks, Verdict }
+import ./air { AirPressure }
+import ./checks { Verdict }
+import ./survey { Survey }
 import ./totals { Climate, Totals }
 import ./watch { Extremes }
 
@@ -41,36 +42,26 @@ data Row {
 // The pressure is the same in every row, so it's worded once.
 pub type ZoneRows { columns: List<Column>, rows: List<Row>, pressure: Text }
 
-pub fn ZoneRows.new(
-  zones: Map<u16, Totals>,
-  pressure: AirPressure,
-  cold_surface: Surface,
-  checks: Checks? = none,
-) -> ZoneRows {
-  checked = checks else return ZoneRows {
+pub fn ZoneRows.new(survey: Survey, pressure: AirPressure) -> ZoneRows {
+  checks = survey.checks else return ZoneRows {
     columns: Column.all.filter(column => not column.needs_limits),
-    rows: zones.keys().sorted().map(zone => Row(zones, zone, pressure, cold_surface)),
+    rows: survey.zones.keys().sorted().map(zone => Row(survey, zone, pressure)),
     pressure: "{pressure}",
   }
 
-  rows = checked.watches.keys().sorted().map(zone => Row {
-    ..Row(zones, zone, pressure, cold_surface),
-    extremes: checked.watches[zone].extremes,
-    excursion_count: checked.watches[zone].excursion_count(),
-    verdict: checked.verdict(zone),
+  rows = checks.watches.keys().sorted().map(zone => Row {
+    ..Row(survey, zone, pressure),
+    extremes: checks.watches[zone].extremes,
+    excursion_count: checks.watches[zone].excursion_count(),
+    verdict: checks.verdict(zone),
   })
 
   ZoneRows { columns: Column.all.map(column => column), rows, pressure: "{pressure}" }
 }
 
-fn Row.new(
-  zones: Map<u16, Totals>,
-  zone: u16,
-  pressure: AirPressure,
-  cold_surface: Surface,
-) -> Row {
-  sums = zones.get(zone) else Totals()  // A zone that the limits name may have sent nothing.
-  Row { zone, sums, climate: sums.climate(pressure, cold_surface) }
+fn Row.new(survey: Survey, zone: u16, pressure: AirPressure) -> Row {
+  sums = survey.zones.get(zone) else Totals()  // A zone that the limits name may have sent nothing.
+  Row { zone, sums, climate: sums.climate(pressure, survey.cold_surface) }
 }
 
 pub fn ZoneRows.as_table(self) -> Text {
