@@ -4,7 +4,7 @@ import ./readings { Celsius, Humidity, Temperature, coldest, hottest }
 must not panic
 
 // The range keeps out a pressure in pascals, kilopascals or inches of mercury.
-pub type AirPressure = F64 where 300.0 <= it <= 1200.0, "has to be a number from 300 to 1200 hPa"
+pub type AirPressure = F64 where 300.0 <= it <= 1200.0
 
 // Arden Buck's equations (1996) give the saturation pressure over each surface at t °C as
 // a × exp((b - t / d) × t / (c + t)). That falls to 0 at -c, so any vapor at all has a dew point of

@@ -19,7 +19,7 @@ import ./zone_rows { ZoneRows }
 // frames that can't be used are listed on standard error.
 data Options {
   capture: cli.FileOrDash,  // the capture file, or - for standard input
-  pressure: AirPressure,    // the air pressure, from 300 to 1200 hPa, such as 1013.25
+  pressure: PressureText,   // the air pressure, from 300 to 1200 hPa, such as 1013.25
   csv: Bool,                // print lines for a spreadsheet instead of a table
   frost: Bool,              // take a dew point below 0 °C over ice, as for a cold vault
   limits: cli.File?,        // check each zone against the limits in this CSV file
@@ -35,6 +35,13 @@ Options is cli.Cli {
   limits as "--limits FILE",
   grace as "--grace N"
 }
+
+// As text, a pressure that isn't a number or is too large for a float gets this message too, and
+// not cli's own, which has no range.
+type PressureText = Text
+  where pressure_in(it) is not none, "has to be a number from 300 to 1200 hPa"
+
+fn pressure_in(text: Str) -> AirPressure? { AirPressure.of(try text.to_float()) }
 
 type Failure = wrong_limits(Text) | read_failed(Text) | write_failed(Text)
 
@@ -112,7 +119,8 @@ fn print_results(options: Options, results: Survey) {
         excursion_rows.write_table(checked, add)
       }
     } else {
-      rows = ZoneRows(results, options.pressure)
+      pressure = pressure_in(options.pressure) else panic("its type says that it's a pressure")
+      rows = ZoneRows(results, pressure)
       add(if options.csv { rows.as_csv() } else { rows.as_table() })
     }
   })
@@ -142,13 +150,7 @@ fn run(options: Options) -> u8 {
 }
 
 fn main() -> u8 {
-  options = cli.read<Options>("dewlog", reject_repeats: true) catch e {
-    if e.reason is not :bad_float { return cli.report(e) }
-
-    // A number that's too large for a float ends up here, and cli's own message has no range.
-    return cli.report(cli.invalid("dewlog", "--pressure: has to be a number from 300 to 1200 hPa"))
-  }
-
+  options = cli.read<Options>("dewlog", reject_repeats: true) catch e { return cli.report(e) }
   run(options) catch failure {
     match failure {
       :wrong_limits(reason) => io.report(2, "dewlog: --limits: {system.unquoted_line(reason)}")
