@@ -6,8 +6,6 @@ import ./survey { Problem }
 
 must only panic explicitly
 
-type Quantity = humidity | temperature
-
 // Gives one line for each problem.
 pub fn text(problems: [Problem]) -> Text {
   var lines = ""
@@ -17,10 +15,11 @@ pub fn text(problems: [Problem]) -> Text {
     match problem.fault {
       :flawed(flaw) => lines.add("rejected, as {flaw_text(flaw)}\n")
       :rejected(rejection) => lines.add("rejected, as {rejection_text(rejection)}\n")
-      :bad_reading(index, value) => {
-        quantity: Quantity = if index % 2 == 0 { :humidity } else { :temperature }
-        lines.add("pair {index / 2 + 1}'s {quantity.name} is {value_text(quantity, value)}\n")
-      }
+      :bad_humidity(pair, value) =>
+        lines.add("pair {pair}'s humidity is {value_text(value, "%", F64(driest), F64(dampest))}\n")
+      :bad_temperature(pair, value) => lines.add(
+        "pair {pair}'s temperature is {value_text(value, " °C", F64(coldest), F64(hottest))}\n"
+      )
     }
   }
 
@@ -41,14 +40,11 @@ fn rejection_text(rejection: Rejection) -> Text {
   }
 }
 
-fn value_text(quantity: Quantity, value: F32) -> Text {
+fn value_text(value: F32, unit: Str, lowest: F64, highest: F64) -> Text {
   if value.is_nan() { return "NaN" }
   if not value.is_finite() {
     return if value > 0.0 { "+infinity" } else { "-infinity" }
   }
 
-  match quantity {
-    :humidity => "{value}%, outside {F64(driest)} to {F64(dampest)}"
-    :temperature => "{value} °C, outside {F64(coldest)} to {F64(hottest)}"
-  }
+  "{value}{unit}, outside {lowest} to {highest}"
 }

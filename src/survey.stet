@@ -3,6 +3,7 @@ import ./air { Surface }
 import ./checks { Checks, Plan, has_unused, sent_in }
 import ./excursions { Sent }
 import ./frames { Rejection }
+import ./pairs { classify }
 import ./readings { humidity, temperature }
 import ./slip { Cut, Flaw }
 import ./totals { Sums, Totals, with_pairs }
@@ -12,9 +13,11 @@ must only panic explicitly
 pub type Fault =
   | flawed(Flaw)
   | rejected(Rejection)
-  | bad_reading(index: Size, value: F32)  // The index is among the frame's readings, from 0.
+  | bad_humidity(pair: Int, value: F32)
+  | bad_temperature(pair: Int, value: F32)
 
-// Frames are numbered from 1. The zone is none if the frame is too short to have one.
+// Frames are numbered from 1, as are a frame's pairs. The zone is none if the frame is too short to
+// have one.
 pub data Problem { frame: Int, zone: u16?, fault: Fault }
 
 pub type Survey {
@@ -125,24 +128,21 @@ fn add_pairs(
   claim is_kept(old problems, problems)
   claim (problems.size > (old problems).size) == has_unused(readings, readings.size / 2)
   claim every index in 0..readings.size {
-    is_usable(readings, index) or is_listed(problems, frame, zone, index)
+    not is_bad(index, readings[index]) or is_listed(problems, frame, zone, index)
   }
 
-  for pair in 0..readings.size / 2 {
-    if zone_totals.add(readings[2 * pair], readings[2 * pair + 1]) { continue }
-    for index in 2 * pair..2 * pair + 2 {
-      if not is_usable(readings, index) {
-        problems.push(Problem { frame, zone, fault: :bad_reading(index, readings[index]) })
-      }
+  for at in 0..readings.size / 2 {
+    pair = classify(readings[2 * at], readings[2 * at + 1])
+    zone_totals.add(pair)
+    :unused(bad_humidity, bad_temperature) = pair else continue
+    if bad_humidity is some(value) {
+      problems.push(Problem { frame, zone, fault: :bad_humidity(at + 1, value) })
+    }
+
+    if bad_temperature is some(value) {
+      problems.push(Problem { frame, zone, fault: :bad_temperature(at + 1, value) })
     }
   }
-}
-
-fn is_usable(readings: [F32], index: Size) -> Bool {
-  require index < readings.size
-
-  reading = readings[index]
-  if index % 2 == 0 { humidity(reading) is not none } else { temperature(reading) is not none }
 }
 
 // Whether there's a row for just the zones with a sound frame, and each has just its own pairs.
@@ -217,7 +217,12 @@ spec fn bad_readings(frame: Int, zone: Int, readings: [F32], count: Int) -> [Ent
   earlier = bad_readings(frame, zone, readings, index)
   reading = readings[index]
   if not is_bad(index, reading) { return earlier }
-  earlier + [Entry { frame, zone, fault: :bad_reading(index, reading) }]
+  earlier + [Entry { frame, zone, fault: fault_at(index, reading) }]
+}
+
+spec fn fault_at(index: Size, reading: F32) -> Fault {
+  pair = index / 2 + 1
+  if index % 2 == 0 { :bad_humidity(pair, reading) } else { :bad_temperature(pair, reading) }
 }
 
 // Whether the reading at this index of a frame has to be listed.
@@ -232,8 +237,11 @@ spec fn is_listed(problems: [Problem], frame: Int, zone: Int, index: Int) -> Boo
     problem.frame == frame
       and problem.zone is some(named)
       and named == zone
-      and problem.fault is :bad_reading(at, _)
-      and at == index
+      and match problem.fault {
+        :bad_humidity(pair, _) => index == 2 * pair - 2
+        :bad_temperature(pair, _) => index == 2 * pair - 1
+        :flawed(_) | :rejected(_) => false
+      }
   }
 }
 

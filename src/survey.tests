@@ -25,9 +25,9 @@ test "each bad reading is listed, even two in one pair" {
 
   expect survey.zones[9].used == 1 and survey.zones[9].unused == 2
   expect problems == [
-    Problem { frame: 2, zone: 9, fault: :bad_reading(1, 125.0) },
-    Problem { frame: 2, zone: 9, fault: :bad_reading(4, infinity) },
-    Problem { frame: 2, zone: 9, fault: :bad_reading(5, -infinity) },
+    Problem { frame: 2, zone: 9, fault: :bad_temperature(1, 125.0) },
+    Problem { frame: 2, zone: 9, fault: :bad_humidity(3, infinity) },
+    Problem { frame: 2, zone: 9, fault: :bad_temperature(3, -infinity) },
   ]
 }
 

@@ -1,5 +1,6 @@
 // Adds up one zone's readings, and works out its results.
 import ./air { AirPressure, DewPoint, Surface }
+import ./pairs { Classified, classify }
 import ./readings { Celsius, Humidity, Percent, Temperature, humidity, is_clamped, temperature }
 
 // The counts are of pairs, and the sums are over the pairs that were used.
@@ -25,39 +26,30 @@ pub data Climate {
 
 pub fn Totals.new() -> Totals { Totals {} }
 
-// Adds a pair if both of its readings can be used, and says whether it did.
-pub fn Totals.add(edit self, humidity_reading: F32, temperature_reading: F32) -> Bool {
-  claim result
-    == (humidity(humidity_reading) is not none and temperature(temperature_reading) is not none)
-  claim identical(@sums(), with_pair((old self).sums(), humidity_reading, temperature_reading))
+pub fn Totals.add(edit self, pair: Classified) {
+  claim every humidity_reading: F32, temperature_reading: F32 {
+    if identical(pair, classify(humidity_reading, temperature_reading)) {
+      identical(@sums(), with_pair((old self).sums(), humidity_reading, temperature_reading))
+    }
+  }
 
-  // Every pair is counted once, as used or as unused.
-  claim @used == old @used + Int(result) and @unused == old @unused + Int(not result)
-
-  // A NaN or an infinity changes nothing but the count of unused pairs.
-  claim if not humidity_reading.is_finite() or not temperature_reading.is_finite() {
+  // Every pair is counted once, and an unused one changes nothing but that count.
+  claim if pair is :used(_) {
+    @used == old @used + 1 and @unused == old @unused
+  } else {
     identical(self, Totals { ..old self, unused: old @unused + 1 })
   }
 
-  // Nor does a humidity that rounds to outside -10 to 120, such as a sensor's error code.
-  claim if not (-10.0500001 < F64(humidity_reading) < 120.0500001) {
-    identical(self, Totals { ..old self, unused: old @unused + 1 })
-  }
-
-  (some(relative), some(degrees)) = (
-    humidity(humidity_reading),
-    temperature(temperature_reading),
-  ) else {
+  :used(rounded) = pair else {
     @unused += 1
-    return false
+    return
   }
 
-  @clamped += Int(is_clamped(humidity_reading))
-  @vapor += air.vapor_pressure(relative, degrees)
+  @clamped += Int(rounded.is_clamped)
+  @vapor += air.vapor_pressure(rounded.humidity, rounded.temperature)
   @used += 1
-  @humidity_tenths += relative.units
-  @temperature_hundredths += degrees.units
-  true
+  @humidity_tenths += rounded.humidity.units
+  @temperature_hundredths += rounded.temperature.units
 }
 
 // Returns none if no pair was used.

@@ -1,6 +1,6 @@
 fn totals_of(pairs: [(F32, F32)]) -> Totals {
   var totals = Totals()
-  for (relative, degrees) in pairs { _ = totals.add(relative, degrees) }
+  for (relative, degrees) in pairs { totals.add(classify(relative, degrees)) }
   totals
 }
 
