@@ -2,7 +2,7 @@
 import ./air { Surface }
 import ./checks { Checks, Plan, has_unused, sent_in }
 import ./excursions { Sent }
-import ./frames { Rejection }
+import ./frames { Frame, Rejection }
 import ./pairs { classify }
 import ./readings { humidity, temperature }
 import ./slip { Cut, Flaw }
@@ -39,65 +39,21 @@ pub fn Survey.new(cold_surface: Surface, plan: Plan? = none) -> Survey {
 }
 
 pub fn Survey.add_frame(edit self, bytes: [u8], flaw: Flaw?, edit problems: List<Problem>) {
-  spec is_sound = flaw is none and frames.count_agrees(bytes)
   claim @frame_count == old @frame_count + 1 and @seen == old @seen + [Cut { bytes, flaw }]
+  claim @cold_surface == old @cold_surface
 
-  // A frame that isn't sound changes no result.
-  claim if not is_sound { identical(@zones, old @zones) }
-
-  // The list grows by just this frame's faults, each under the frame's number and zone.
+  // The frame is added whole or not at all, just its faults are listed, and the checks hear of
+  // them.
+  claim are_totals_after(@zones, old @zones, bytes, flaw)
   claim identical(entries(problems), entries(old problems) + entries_for(@frame_count, bytes, flaw))
-
-  // So a frame that isn't sound is listed once, and no bad reading in a sound one is missed.
-  claim if not is_sound {
-    problems.size == (old problems).size + 1 and problems[problems.size - 1].frame == @frame_count
-  }
-
-  claim is_kept(old problems, problems)
-  claim if is_sound {
-    every index, reading in frames.readings_in(bytes[4..]) {
-      if is_bad(index, reading) {
-        is_listed(problems, @frame_count, frames.zone_in(bytes), index)
-      }
-    }
-  }
-
-  // A sound frame adds each pair once to its own zone, as used or unused, and changes no other.
-  claim if is_sound {
-    zone = u16(frames.zone_in(bytes))
-    sent = frames.readings_in(bytes[4..])
-    identical(sums_of(@zones, zone), with_pairs(sums_of(old @zones, zone), sent, sent.size / 2))
-  }
-
-  claim if is_sound { @zones.has(u16(frames.zone_in(bytes))) }
-
-  claim every other: u16 {
-    if is_sound and other != frames.zone_in(bytes) {
-      identical(@zones.get(other), (old @zones).get(other))
-    }
-  }
-
-  // The checks keep their plan, and know of just the zones that something was listed under.
-  claim @cold_surface == old @cold_surface and (@checks is none) == (old @checks is none)
-  claim if @checks is some(checks) and old @checks is some(before) {
-    identical(checks.plan, before.plan) and every zone: u16 {
-      checks.listed.has(zone)
-        == (before.listed.has(zone)
-          or (problems.size > (old problems).size and bytes.le16(0) == zone))
-    }
-  }
+  claim are_checks_after(@checks, old @checks, bytes, problems.size > (old problems).size)
 
   @frame_count += 1
   @seen = proof_only(@seen + [Cut { bytes, flaw }])
-  if flaw is some(found) {
-    problems.push(Problem { frame: @frame_count, zone: bytes.le16(0), fault: :flawed(found) })
-    if edit @checks is some(checks) { checks.add_rejected(bytes.le16(0)) }
-    return
-  }
-
-  frame = frames.parse(bytes) catch rejection {
-    problems.push(Problem { frame: @frame_count, zone: bytes.le16(0), fault: :rejected(rejection) })
-    if edit @checks is some(checks) { checks.add_rejected(bytes.le16(0)) }
+  frame = accept(bytes, flaw) catch fault {
+    zone = bytes.le16(0)
+    problems.push(Problem { frame: @frame_count, zone, fault })
+    if edit @checks is some(checks) { checks.add_rejected(zone) }
     return
   }
 
@@ -107,6 +63,11 @@ pub fn Survey.add_frame(edit self, bytes: [u8], flaw: Flaw?, edit problems: List
   if edit @checks is some(checks) {
     checks.add_accepted(@frame_count, frame.zone, @readings, @cold_surface)
   }
+}
+
+fn accept(bytes: [u8], flaw: Flaw?) -> Frame fails Fault {
+  if flaw is some(found) { fail :flawed(found) }
+  frames.parse(bytes) catch rejection { fail :rejected(rejection) }
 }
 
 fn add_pairs(
@@ -125,11 +86,7 @@ fn add_pairs(
     entries(problems),
     entries(old problems) + bad_readings(frame, zone, readings, readings.size),
   )
-  claim is_kept(old problems, problems)
   claim (problems.size > (old problems).size) == has_unused(readings, readings.size / 2)
-  claim every index in 0..readings.size {
-    not is_bad(index, readings[index]) or is_listed(problems, frame, zone, index)
-  }
 
   for at in 0..readings.size / 2 {
     pair = classify(readings[2 * at], readings[2 * at + 1])
@@ -145,6 +102,36 @@ fn add_pairs(
   }
 }
 
+// The rest is for claims. It says what a capture's frames should add up to, and what's listed.
+
+spec fn is_sound(bytes: [u8], flaw: Flaw?) -> Bool { flaw is none and frames.count_agrees(bytes) }
+
+// A frame that isn't sound changes no result. A sound one adds each pair once to its own zone, as
+// used or unused, and changes no other.
+spec fn are_totals_after(
+  after: Map<u16, Totals>,
+  before: Map<u16, Totals>,
+  bytes: [u8],
+  flaw: Flaw?,
+) -> Bool {
+  if not is_sound(bytes, flaw) { return identical(after, before) }
+  zone = u16(frames.zone_in(bytes))
+  sent = frames.readings_in(bytes[4..])
+  after.has(zone)
+    and identical(sums_of(after, zone), with_pairs(sums_of(before, zone), sent, sent.size / 2))
+    and every other: u16 {
+      other == zone or identical(after.get(other), before.get(other))
+    }
+}
+
+// The checks keep their plan, and know of just the zones that something was listed under.
+spec fn are_checks_after(after: Checks?, before: Checks?, bytes: [u8], has_problem: Bool) -> Bool {
+  (some(now), some(was)) = (after, before) else return after is none and before is none
+  identical(now.plan, was.plan) and every zone: u16 {
+    now.listed.has(zone) == (was.listed.has(zone) or (has_problem and bytes.le16(0) == zone))
+  }
+}
+
 // Whether there's a row for just the zones with a sound frame, and each has just its own pairs.
 pub spec fn are_totals_of(zones: Map<u16, Totals>, cuts: [Cut]) -> Bool {
   every zone: u16 {
@@ -153,8 +140,12 @@ pub spec fn are_totals_of(zones: Map<u16, Totals>, cuts: [Cut]) -> Bool {
   }
 }
 
+spec fn sums_of(zones: Map<u16, Totals>, zone: u16) -> Sums {
+  if zones.get(zone) is some(found) { found.sums() } else { Sums {} }
+}
+
 spec fn is_sound_for(cut: Cut, zone: u16) -> Bool {
-  cut.flaw is none and frames.count_agrees(cut.bytes) and frames.zone_in(cut.bytes) == zone
+  is_sound(cut.bytes, cut.flaw) and frames.zone_in(cut.bytes) == zone
 }
 
 spec fn zone_sums(cuts: [Cut], zone: u16) -> Sums {
@@ -232,23 +223,24 @@ spec fn is_bad(index: Int, reading: F32) -> Bool {
     or (index % 2 == 1 and temperature(reading) is none)
 }
 
-spec fn is_listed(problems: [Problem], frame: Int, zone: Int, index: Int) -> Bool {
-  any problem in problems {
-    problem.frame == frame
-      and problem.zone is some(named)
-      and named == zone
-      and match problem.fault {
-        :bad_humidity(pair, _) => index == 2 * pair - 2
-        :bad_temperature(pair, _) => index == 2 * pair - 1
-        :flawed(_) | :rejected(_) => false
+// This checks `entries_for` itself: a frame that isn't sound is listed once, and no bad reading in
+// a sound one is missed.
+pub proof fn no_fault_is_missed(frame: Int, bytes: [u8], flaw: Flaw?) {
+  require bytes.size <= 1 << 56
+
+  spec listed = entries_for(frame, bytes, flaw)
+  claim if not is_sound(bytes, flaw) { listed.size == 1 and listed[0].frame == frame }
+  claim if is_sound(bytes, flaw) {
+    every index, reading in frames.readings_in(bytes[4..]) {
+      if is_bad(index, reading) {
+        any entry in listed {
+          identical(entry, Entry {
+            frame,
+            zone: frames.zone_in(bytes),
+            fault: fault_at(index, reading),
+          })
+        }
       }
+    }
   }
-}
-
-spec fn is_kept(before: [Problem], after: [Problem]) -> Bool {
-  before.size <= after.size and identical(after[..before.size], before)
-}
-
-spec fn sums_of(zones: Map<u16, Totals>, zone: u16) -> Sums {
-  if zones.get(zone) is some(found) { found.sums() } else { Sums {} }
 }
