@@ -13,9 +13,9 @@ pub fn frame_of(zone: u16, pairs: [(F32, F32)]) -> List<u8> {
   bytes
 }
 
-pub fn capture_of(sent: [List<u8>]) -> List<u8> {
+pub fn capture_of(frames: [List<u8>]) -> List<u8> {
   var capture = List<u8>()
-  for frame in sent {
+  for frame in frames {
     for byte in frame {
       match byte {
         0xc0 => capture.extend([0xdb, 0xdc])

@@ -22,14 +22,14 @@ pub table Verdict | word: Str | is_alarm: Bool {
 pub type Checks {
   pub readonly plan: Plan,
   pub readonly watches: Map<u16, Watch>,  // Each zone that's named, or has an accepted frame.
-  pub readonly listed: Set<u16> = Set(),  // Each zone that a problem was listed under.
+  pub readonly problem_zones: Set<u16> = Set(),  // Each zone that a problem was listed under.
 }
   claim every zone, zone_watch in @watches {
     zone_watch.follows(@plan.limits.rules_for(zone), @plan.grace, @plan.reports_excursions)
   }
 
 pub fn Checks.new(take plan: Plan) -> Checks {
-  claim identical(result.plan, plan) and result.listed.is_empty()
+  claim identical(result.plan, plan) and result.problem_zones.is_empty()
   claim every zone: u16 {
     result.watches.has(zone) == plan.limits.named.has(zone) and result.sent_by(zone).size == 0
   }
@@ -59,14 +59,15 @@ pub fn Checks.add_accepted(
   }
 
   claim every other: u16 {
-    @listed.has(other)
-      == ((old @listed).has(other) or (other == zone and has_unused(readings, readings.size / 2)))
+    @problem_zones.has(other)
+      == ((old @problem_zones).has(other)
+        or (other == zone and has_unused(readings, readings.size / 2)))
   }
 
   edit zone_watch = @watches.get_or_insert_by(zone, () => @plan.new_watch(zone))
   for at in 0..readings.size / 2 {
     pair = used_pair(readings[2 * at], readings[2 * at + 1], cold_surface)
-    if pair is none { _ = @listed.add(zone) }
+    if pair is none { _ = @problem_zones.add(zone) }
     zone_watch.add(frame, pair)
   }
 }
@@ -75,10 +76,10 @@ pub fn Checks.add_accepted(
 pub fn Checks.add_rejected(edit self, zone: u16?) {
   claim identical(@plan, old @plan) and identical(@watches, old @watches)
   claim every other: u16 {
-    @listed.has(other) == ((old @listed).has(other) or zone == other)
+    @problem_zones.has(other) == ((old @problem_zones).has(other) or zone == other)
   }
 
-  if zone is some(number) { _ = @listed.add(number) }
+  if zone is some(number) { _ = @problem_zones.add(number) }
 }
 
 // Returns none for a zone with no row, or with no limit.
@@ -95,15 +96,15 @@ pub fn Checks.verdict(self, zone: u16) -> Verdict? {
     match verdict {
       :failed => has_excursion
       :no_data => not has_excursion and not has_data
-      :partial => not has_excursion and has_data and @listed.has(zone)
-      :passed => not has_excursion and has_data and not @listed.has(zone)
+      :partial => not has_excursion and has_data and @problem_zones.has(zone)
+      :passed => not has_excursion and has_data and not @problem_zones.has(zone)
     }
   }
 
   zone_watch = try @watches.get(zone)
   if (try zone_watch.excursion_count()) > 0 { return :failed }
   if zone_watch.extremes is none { return :no_data }
-  if @listed.has(zone) { :partial } else { :passed }
+  if @problem_zones.has(zone) { :partial } else { :passed }
 }
 
 pub fn Checks.has_verdict(self) -> Bool {

@@ -15,10 +15,15 @@ pub type Grace = Int where it >= 0, "has to be a whole number from 0"
 // `first` and `last` count from 1 through all of the zone's pairs, and `pairs` only the used ones.
 pub data Excursion { limit: Limit, frame: Int, first: Int, last: Int, pairs: Int, worst: Level }
 
-// Unless `reports_excursions` is set it only counts the excursions, and so its memory doesn't grow.
+// Unless `reports_excursions` is set it only counts them, and so its memory doesn't grow.
 pub type Tracker {
-  pub readonly rule: ProofOnly<Rule>,  // As the limits file gives it.
-  applied: Rule,
+  // The claims say what an excursion is by the rule as the limits file states it.
+  pub readonly stated_rule: ProofOnly<Rule>,
+
+  // The code compares pairs with this one. A temperature's bound is moved out here to let in its
+  // nearest half float, so that needn't be worked out again for each pair.
+  applied_rule: Rule,
+
   pub readonly grace: Grace,
   pub readonly reports_excursions: Bool,
   pub readonly sent: ProofOnly<List<Sent>> = proof_only([]),  // Every pair so far.
@@ -27,40 +32,45 @@ pub type Tracker {
   ended_count: Int = 0,
   ended: List<Excursion> = [],
 }
-  claim @applied == as_applied(@rule)
+  claim @applied_rule == as_applied(@stated_rule)
   claim @place == @sent.size and 0 <= @ended_count <= @place - Int(@open is not none)
-  claim @open.map(excursion => run_of(excursion)) == open_run(@rule, @sent)
-  claim @ended_count == past_grace(ended_runs(@rule, @sent), @grace).size
+  claim @open.map(excursion => run_of(excursion)) == open_run(@stated_rule, @sent)
+  claim @ended_count == past_grace(ended_runs(@stated_rule, @sent), @grace).size
   claim if @reports_excursions {
-    runs_of(@ended) == past_grace(ended_runs(@rule, @sent), @grace)
+    runs_of(@ended) == past_grace(ended_runs(@stated_rule, @sent), @grace)
   } else {
     @ended.is_empty()
   }
 
 pub fn Tracker.new(rule: Rule, grace: Grace, reports_excursions: Bool) -> Tracker {
-  Tracker { rule: proof_only(rule), applied: as_applied(rule), grace, reports_excursions }
+  Tracker {
+    stated_rule: proof_only(rule),
+    applied_rule: as_applied(rule),
+    grace,
+    reports_excursions,
+  }
 }
 
 // A sensor that's exactly at a temperature limit sends the nearest half float. If that rounds to
 // beyond the limit, the bound moves out to it. No other half float rounds to between the two.
 fn as_applied(rule: Rule) -> Rule {
   if rule.limit.measure is not :temperature { return rule }
-  sent = F16.from_f64(F64(rule.bound)).to_f32()
-  nearest = Level.units((readings.temperature(sent) else return rule).units)
+  reading = F16.from_f64(F64(rule.bound)).to_f32()
+  nearest = Level.units((readings.temperature(reading) else return rule).units)
   if is_beyond(rule.limit, nearest, rule.bound) { Rule { ..rule, bound: nearest } } else { rule }
 }
 
 // Takes the zone's next pair, which is none if it's unused.
 pub fn Tracker.add(edit self, frame: Int, pair: Pair?) {
   claim @sent == old @sent + [Sent { frame, pair }]
-  claim @rule == old @rule
+  claim @stated_rule == old @stated_rule
     and @grace == old @grace
     and @reports_excursions == old @reports_excursions
 
   @sent = proof_only(@sent + [Sent { frame, pair }])
   @place += 1
   used = pair else return
-  level = breach(@applied, used) else {
+  level = breach(@applied_rule, used) else {
     if outlasting(@open, @grace) is some(excursion) {
       @ended_count += 1
       if @reports_excursions { @ended.push(excursion) }
@@ -73,10 +83,10 @@ pub fn Tracker.add(edit self, frame: Int, pair: Pair?) {
   if edit @open is some(excursion) {
     excursion.last = @place
     excursion.pairs += 1
-    if is_beyond(@applied.limit, level, excursion.worst) { excursion.worst = level }
+    if is_beyond(@applied_rule.limit, level, excursion.worst) { excursion.worst = level }
   } else {
     @open = Excursion {
-      limit: @applied.limit,
+      limit: @applied_rule.limit,
       frame,
       first: @place,
       last: @place,
@@ -86,16 +96,16 @@ pub fn Tracker.add(edit self, frame: Int, pair: Pair?) {
   }
 }
 
-// The end of the capture ends an excursion too, so the open one is counted and listed.
+// The end of the capture ends an excursion too, so the open one is counted and reported.
 pub fn Tracker.count(self) -> Int {
-  claim result == past_grace(runs_in(@rule, @sent), @grace).size
+  claim result == past_grace(runs_in(@stated_rule, @sent), @grace).size
 
   @ended_count + Int(outlasting(@open, @grace) is not none)
 }
 
-pub fn Tracker.list(self) -> List<Excursion> {
+pub fn Tracker.excursions(self) -> List<Excursion> {
   require @reports_excursions
-  claim runs_of(result) == past_grace(runs_in(@rule, @sent), @grace)
+  claim runs_of(result) == past_grace(runs_in(@stated_rule, @sent), @grace)
 
   if outlasting(@open, @grace) is some(excursion) { @ended + [excursion] } else { @ended }
 }
@@ -117,7 +127,7 @@ fn is_beyond(limit: Limit, level: Level, mark: Level) -> Bool {
 
 // The rest is for claims. It says what the excursions are, given all of a zone's pairs.
 
-// A pair as `add` gets it.
+// One of a zone's pairs, as `add` gets it. `sent` is always all of a zone's pairs so far, in order.
 pub spec data Sent { frame: Int, pair: Pair? }
 
 // An Excursion, with its worst value in hundredths.
@@ -178,8 +188,8 @@ spec fn open_run(rule: Rule, sent: [Sent]) -> Run? {
 }
 
 // An unused pair neither breaks a limit nor is within it.
-pub spec fn breaks(rule: Rule, sent: Sent) -> Bool {
-  value_for(rule.limit, sent) is some(value)
+pub spec fn breaks(rule: Rule, one: Sent) -> Bool {
+  value_for(rule.limit, one) is some(value)
     and is_worse(rule.limit, value, rule.bound.units)
     and if nearest_half(rule) is some(nearest) { is_worse(rule.limit, value, nearest) }
 }
@@ -190,12 +200,10 @@ spec fn nearest_half(rule: Rule) -> Int? {
   readings.temperature(F16.from_f64(F64(rule.bound)).to_f32())?.units
 }
 
-spec fn is_within(rule: Rule, sent: Sent) -> Bool {
-  sent.pair is not none and not breaks(rule, sent)
-}
+spec fn is_within(rule: Rule, one: Sent) -> Bool { one.pair is not none and not breaks(rule, one) }
 
-spec fn value_for(limit: Limit, sent: Sent) -> Int? {
-  pair = try sent.pair
+spec fn value_for(limit: Limit, one: Sent) -> Int? {
+  pair = try one.pair
   match limit {
     :humidity_min | :humidity_max => 10 * pair.humidity.units
     :temperature_min | :temperature_max => pair.temperature.units

@@ -11,7 +11,7 @@ fn tracker_of(rule: Rule, grace: Grace, reports_excursions: Bool, humidities: [F
 }
 
 fn found(limit: Limit, bound: Level, grace: Grace, humidities: List<F32>) -> Text {
-  runs = tracker_of(Rule { limit, bound }, grace, true, humidities).list()
+  runs = tracker_of(Rule { limit, bound }, grace, true, humidities).excursions()
   runs.map(run => "{run.frame} {run.first}-{run.last} {run.pairs} {run.worst}").join(", ")
 }
 
@@ -44,11 +44,14 @@ test "dry air is within any dew margin, and so ends an excursion" {
   expect found(:dew_margin_min, 100, 0, [50.0, 0.0, 100.0]) == "1 1-1 1 10.73, 2 3-3 1 0.00"
 }
 
-test "the count is the same with no list, and then nothing is kept" (sent: List<u8>, grace: u8) {
+test "the count is the same when excursions aren't reported, and then none is kept" (
+  bytes: List<u8>,
+  grace: u8,
+) {
   rule = Rule { limit: :humidity_max, bound: 60 }
-  humidities = sent.map(byte => F32(byte % 128))
+  humidities = bytes.map(byte => F32(byte % 128))
   counter = tracker_of(rule, grace % 3, false, humidities)
-  expect counter.count() == tracker_of(rule, grace % 3, true, humidities).list().size
+  expect counter.count() == tracker_of(rule, grace % 3, true, humidities).excursions().size
   expect counter.ended.is_empty()
 }
 

@@ -5,7 +5,7 @@ import system
 import unix { Stderr }
 import ./air { AirPressure, Surface }
 import ./alarm_lines
-import ./checks { Checks, Plan }
+import ./checks { Plan }
 import ./excursion_rows
 import ./excursions { Grace }
 import ./frames

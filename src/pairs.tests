@@ -26,10 +26,10 @@ test "a dew margin is what a row of that pair alone would show" (
   temperature: Temperature,
   cold_surface: Surface,
 ) {
-  sent = (F32(F64(humidity)), F32(F64(temperature)))
+  raw = (F32(F64(humidity)), F32(F64(temperature)))
   var row = Totals()
-  row.add(classify(sent.0, sent.1))
+  row.add(classify(raw.0, raw.1))
   climate = row.climate(1013.25, cold_surface) else panic("the pair is used")
   dew_margin = climate.dew_point.map(dew => climate.temperature - dew.celsius)
-  expect used_pair(sent.0, sent.1, cold_surface) == Pair { humidity, temperature, dew_margin }
+  expect used_pair(raw.0, raw.1, cold_surface) == Pair { humidity, temperature, dew_margin }
 }

@@ -10,7 +10,7 @@ pub type Celsius = Decimal(2)
 pub const coldest: Celsius = -80
 pub const hottest: Celsius = 100
 
-// A sound sensor can overshoot 0–100 this far. Anything beyond is an error code or a fault.
+// A working sensor can overshoot 0–100 this far. Anything beyond is an error code or a fault.
 pub const driest: Percent = -10
 pub const dampest: Percent = 120
 

@@ -188,13 +188,13 @@ pub spec fn escaped_form(bytes: [u8]) -> [u8] {
   claim result.size >= bytes.size
 
   first = bytes.first() else return []
-  sent: [u8] = match first {
+  start: [u8] = match first {
     0xc0 => [0xdb, 0xdc]
     0xdb => [0xdb, 0xdd]
     else => [first]
   }
 
-  sent + escaped_form(bytes[1..])
+  start + escaped_form(bytes[1..])
 }
 
 // A frame that's sent properly after an end byte arrives whole, whatever came before that byte.

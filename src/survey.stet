@@ -42,8 +42,7 @@ pub fn Survey.add_frame(edit self, bytes: [u8], flaw: Flaw?, edit problems: List
   claim @frame_count == old @frame_count + 1 and @seen == old @seen + [Cut { bytes, flaw }]
   claim @cold_surface == old @cold_surface
 
-  // The frame is added whole or not at all, just its faults are listed, and the checks hear of
-  // them.
+  // The totals, the list of problems and the checks each gain just what this frame calls for.
   claim are_totals_after(@zones, old @zones, bytes, flaw)
   claim identical(entries(problems), entries(old problems) + entries_for(@frame_count, bytes, flaw))
   claim are_checks_after(@checks, old @checks, bytes, problems.size > (old problems).size)
@@ -104,9 +103,11 @@ fn add_pairs(
 
 // The rest is for claims. It says what a capture's frames should add up to, and what's listed.
 
-spec fn is_sound(bytes: [u8], flaw: Flaw?) -> Bool { flaw is none and frames.count_agrees(bytes) }
+spec fn is_accepted(bytes: [u8], flaw: Flaw?) -> Bool {
+  flaw is none and frames.count_agrees(bytes)
+}
 
-// A frame that isn't sound changes no result. A sound one adds each pair once to its own zone, as
+// A rejected frame changes no result. An accepted one adds each pair once to its own zone, as
 // used or unused, and changes no other.
 spec fn are_totals_after(
   after: Map<u16, Totals>,
@@ -114,11 +115,14 @@ spec fn are_totals_after(
   bytes: [u8],
   flaw: Flaw?,
 ) -> Bool {
-  if not is_sound(bytes, flaw) { return identical(after, before) }
+  if not is_accepted(bytes, flaw) { return identical(after, before) }
   zone = u16(frames.zone_in(bytes))
-  sent = frames.readings_in(bytes[4..])
+  readings = frames.readings_in(bytes[4..])
   after.has(zone)
-    and identical(sums_of(after, zone), with_pairs(sums_of(before, zone), sent, sent.size / 2))
+    and identical(
+      sums_of(after, zone),
+      with_pairs(sums_of(before, zone), readings, readings.size / 2),
+    )
     and every other: u16 {
       other == zone or identical(after.get(other), before.get(other))
     }
@@ -128,14 +132,15 @@ spec fn are_totals_after(
 spec fn are_checks_after(after: Checks?, before: Checks?, bytes: [u8], has_problem: Bool) -> Bool {
   (some(now), some(was)) = (after, before) else return after is none and before is none
   identical(now.plan, was.plan) and every zone: u16 {
-    now.listed.has(zone) == (was.listed.has(zone) or (has_problem and bytes.le16(0) == zone))
+    now.problem_zones.has(zone)
+      == (was.problem_zones.has(zone) or (has_problem and bytes.le16(0) == zone))
   }
 }
 
-// Whether there's a row for just the zones with a sound frame, and each has just its own pairs.
+// Whether there's a row for just the zones with an accepted frame, and each has just its own pairs.
 pub spec fn are_totals_of(zones: Map<u16, Totals>, cuts: [Cut]) -> Bool {
   every zone: u16 {
-    zones.has(zone) == cuts.any(cut => is_sound_for(cut, zone))
+    zones.has(zone) == cuts.any(cut => is_accepted_for(cut, zone))
       and identical(sums_of(zones, zone), zone_sums(cuts, zone))
   }
 }
@@ -144,23 +149,24 @@ spec fn sums_of(zones: Map<u16, Totals>, zone: u16) -> Sums {
   if zones.get(zone) is some(found) { found.sums() } else { Sums {} }
 }
 
-spec fn is_sound_for(cut: Cut, zone: u16) -> Bool {
-  is_sound(cut.bytes, cut.flaw) and frames.zone_in(cut.bytes) == zone
+spec fn is_accepted_for(cut: Cut, zone: u16) -> Bool {
+  is_accepted(cut.bytes, cut.flaw) and frames.zone_in(cut.bytes) == zone
 }
 
 spec fn zone_sums(cuts: [Cut], zone: u16) -> Sums {
   last = cuts.last() else return Sums {}
   earlier = zone_sums(cuts[..cuts.size - 1], zone)
-  if not is_sound_for(last, zone) { return earlier }
-  sent = frames.readings_in(last.bytes[4..])
-  with_pairs(earlier, sent, sent.size / 2)
+  if not is_accepted_for(last, zone) { return earlier }
+  readings = frames.readings_in(last.bytes[4..])
+  with_pairs(earlier, readings, readings.size / 2)
 }
 
-// Whether just the zones that are named or have a sound frame are checked, each on its own pairs.
+// Whether just the zones that are named or have an accepted frame are checked, each on its own
+// pairs.
 pub spec fn are_checks_of(checks: Checks, cuts: [Cut], cold_surface: Surface) -> Bool {
   every zone: u16 {
     checks.watches.has(zone)
-        == (checks.plan.limits.named.has(zone) or cuts.any(cut => is_sound_for(cut, zone)))
+        == (checks.plan.limits.named.has(zone) or cuts.any(cut => is_accepted_for(cut, zone)))
       and checks.sent_by(zone) == zone_pairs(cuts, zone, cold_surface)
   }
 }
@@ -168,9 +174,9 @@ pub spec fn are_checks_of(checks: Checks, cuts: [Cut], cold_surface: Surface) ->
 spec fn zone_pairs(cuts: [Cut], zone: u16, cold_surface: Surface) -> [Sent] {
   last = cuts.last() else return []
   earlier = zone_pairs(cuts[..cuts.size - 1], zone, cold_surface)
-  if not is_sound_for(last, zone) { return earlier }
-  sent = frames.readings_in(last.bytes[4..])
-  earlier + sent_in(cuts.size, sent, sent.size / 2, cold_surface)
+  if not is_accepted_for(last, zone) { return earlier }
+  readings = frames.readings_in(last.bytes[4..])
+  earlier + sent_in(cuts.size, readings, readings.size / 2, cold_surface)
 }
 
 // A Problem, for claims.
@@ -223,14 +229,14 @@ spec fn is_bad(index: Int, reading: F32) -> Bool {
     or (index % 2 == 1 and temperature(reading) is none)
 }
 
-// This checks `entries_for` itself: a frame that isn't sound is listed once, and no bad reading in
-// a sound one is missed.
+// This checks `entries_for` itself: a rejected frame is listed once, and no bad reading in
+// an accepted one is missed.
 pub proof fn no_fault_is_missed(frame: Int, bytes: [u8], flaw: Flaw?) {
   require bytes.size <= 1 << 56
 
   spec listed = entries_for(frame, bytes, flaw)
-  claim if not is_sound(bytes, flaw) { listed.size == 1 and listed[0].frame == frame }
-  claim if is_sound(bytes, flaw) {
+  claim if not is_accepted(bytes, flaw) { listed.size == 1 and listed[0].frame == frame }
+  claim if is_accepted(bytes, flaw) {
     every index, reading in frames.readings_in(bytes[4..]) {
       if is_bad(index, reading) {
         any entry in listed {

@@ -1,8 +1,8 @@
 import ./captures { frame_of }
 
-fn survey_of(sent: [List<u8>]) -> (Survey, List<Problem>) {
+fn survey_of(frame_bytes: [List<u8>]) -> (Survey, List<Problem>) {
   var survey = Survey(:water), problems = List<Problem>()
-  for bytes in sent { survey.add_frame(bytes, none, edit problems) }
+  for bytes in frame_bytes { survey.add_frame(bytes, none, edit problems) }
   (survey, problems)
 }
 

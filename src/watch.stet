@@ -36,7 +36,7 @@ pub fn Watch.add(edit self, frame: Int, pair: Pair?) {
   claim @trackers.size == (old @trackers).size
   claim every at, tracker in @trackers {
     was = (old @trackers)[at]
-    tracker.rule == was.rule
+    tracker.stated_rule == was.stated_rule
       and tracker.grace == was.grace
       and tracker.reports_excursions == was.reports_excursions
   }
@@ -71,7 +71,9 @@ fn widened(extremes: Extremes?, pair: Pair) -> Extremes {
 pub fn Watch.excursion_count(self) -> Int? {
   claim (result is none) == @trackers.is_empty()
   claim if result is some(count) {
-    count == @trackers.sum(tracker => past_grace(runs_in(tracker.rule, @sent), tracker.grace).size)
+    count == @trackers.sum(
+      tracker => past_grace(runs_in(tracker.stated_rule, @sent), tracker.grace).size
+    )
   }
 
   if @trackers.is_empty() { return none }
@@ -87,14 +89,14 @@ pub fn Watch.excursion_count(self) -> Int? {
 pub fn Watch.excursions(self) -> List<Excursion> {
   require @trackers.all(tracker => tracker.reports_excursions)
 
-  var all = @trackers.flat_map(tracker => tracker.list())
+  var all = @trackers.flat_map(tracker => tracker.excursions())
   all.sort_by_int(excursion => excursion.first)
   all
 }
 
 pub spec fn Watch.follows(self, rules: [Rule], grace: Int, reports_excursions: Bool) -> Bool {
   @trackers.size == rules.size and every at, tracker in @trackers {
-    tracker.rule == rules[at]
+    tracker.stated_rule == rules[at]
       and tracker.grace == grace
       and tracker.reports_excursions == reports_excursions
   }

@@ -5,7 +5,7 @@ import /src/main
 import ./model { Model, ZoneModel, dew_point, excursion_rows, model_of, saturation }
 import ./runs { Row, csv_header, limit_headings, no_data_line, number, rows_in, unchecked_line }
 import ./samples {
-  Line, NamedZone, Noise, Sent, bounds_of, bytes_of, half_of, limits_line, wire_bytes,
+  Line, NamedZone, Noise, Sample, bounds_of, bytes_of, half_of, limits_line, wire_bytes,
 }
 
 // Whether a cell is the exact value, rounded to a multiple of `step`.
@@ -68,29 +68,29 @@ fn options_for(model: Model) -> Str {
   if model.frost { "-p 900 --csv --frost" } else { "-p 900 --csv" }
 }
 
-test "the command agrees with a plain model" (capture: List<Sent>) with scenarios {
+test "the command agrees with a plain model" (capture: List<Sample>) with scenarios {
   var model = Model { frost: each(false, true) }
-  for sent in capture {
-    if sent.damage is :intact | :also_intact {
-      model.accept(sent.zone, sent.pairs.map(((h, t)) => (half_of(h), half_of(t))))
+  for sample in capture {
+    if sample.damage is :intact | :also_intact {
+      model.accept(sample.zone, sample.pairs.map(((h, t)) => (half_of(h), half_of(t))))
     } else {
-      model.reject(sent.zone, "")
+      model.reject(sample.zone, "")
     }
   }
 
-  input = capture_of(capture.map(sent => bytes_of(sent)))
+  input = capture_of(capture.map(sample => bytes_of(sample)))
   scenarios.run(main.main, autostart: false, () => {
     check_run(run_command("- {options_for(model)}", input: input), model)
   })
 }
 
 test "the command agrees with it when escapes and end bytes are damaged" (
-  frames: List<(Sent, Noise)>,
+  frames: List<(Sample, Noise)>,
   first_read: u8,
 ) with scenarios {
   // The first read of a file takes 4 KB, so these empty frames make it end among the real ones.
   padding = List.filled(4096 - Int(first_read), u8(0xc0))
-  capture = frames.flat_map(((sent, noise)) => wire_bytes(sent, noise))
+  capture = frames.flat_map(((sample, noise)) => wire_bytes(sample, noise))
   scenarios.run(main.main, autostart: false, () => {
     write_file("day", padding + capture)
     check_run(run_command("day -p 900 --csv"), model_of(capture))
@@ -98,10 +98,10 @@ test "the command agrees with it when escapes and end bytes are damaged" (
 }
 
 test "the command agrees with it when standard input comes a few bytes at a time" (
-  frames: List<(Sent, Noise)>,
+  frames: List<(Sample, Noise)>,
   piece_sizes: List<u8>,
 ) with scenarios {
-  capture = frames.flat_map(((sent, noise)) => wire_bytes(sent, noise))
+  capture = frames.flat_map(((sample, noise)) => wire_bytes(sample, noise))
   scenarios.run(main.main, autostart: false, () => {
     process = start_command("- -p 900 --csv")
     var at = 0
@@ -121,16 +121,16 @@ test "the command agrees with it when standard input comes a few bytes at a time
 }
 
 test "the command agrees with it on limits, in both reports" (
-  frames: List<(Sent, Noise, u8)>,
+  frames: List<(Sample, Noise, u8)>,
   named: Map<NamedZone, Line>,
   others: Line?,
   grace_choice: u8,
 ) with scenarios {
-  // Most frames are left sound, so that excursions have a chance to cross them.
-  capture = frames.flat_map(((sent, noise, luck)) => if luck % 4 == 3 {
-    wire_bytes(sent, noise)
+  // Most frames are left intact, so that excursions have a chance to cross them.
+  capture = frames.flat_map(((sample, noise, luck)) => if luck % 4 == 3 {
+    wire_bytes(sample, noise)
   } else {
-    wire_bytes(Sent { ..sent, damage: :intact }, :quiet)
+    wire_bytes(Sample { ..sample, damage: :intact }, :quiet)
   })
 
   model = model_of(capture, each(false, true))
@@ -148,7 +148,7 @@ test "the command agrees with it on limits, in both reports" (
     plain = run_command("day {options_for(model)}")
     check_run(plain, model)
 
-    var rows = List<Text>(), list = List<Text>(), exit_code = plain.exit_code
+    var rows = List<Text>(), excursions = List<Text>(), exit_code = plain.exit_code
     var silent = ""
     for zone in zones.keys().sorted() {
       line: Line = (if zone <= 3 { named.get(zone) } else { none }) else others else [:empty; 5]
@@ -158,7 +158,7 @@ test "the command agrees with it on limits, in both reports" (
       cells = model.checked_cells(zone, points, bounds, found.size)
       start = plain.stdout.lines().first_where(row => row.starts_with("{zone},"))
       rows.push(if start is some(row) { "{row},{cells}" } else { "{zone},0,0,0,,,,,900,,{cells}" })
-      list.extend(found)
+      excursions.extend(found)
       if cells.ends_with("fail") or cells.ends_with("no_data") { exit_code = 4 }
       if cells.ends_with("no_data") { silent += no_data_line(zone) }
     }
@@ -169,7 +169,10 @@ test "the command agrees with it on limits, in both reports" (
       stderr += unchecked_line
     }
 
-    for (option, expected, named_silent) in [("", rows, Text("")), ("--excursions", list, silent)] {
+    for (option, expected, named_silent) in [
+      ("", rows, Text("")),
+      ("--excursions", excursions, silent),
+    ] {
       result = run_command("day {options_for(model)} --limits limits --grace {grace} {option}")
       expect result.exit_code == exit_code and result.stderr == stderr + named_silent
       expect result.stdout.lines()[1..].join("\n") == expected.join("\n")

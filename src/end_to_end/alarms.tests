@@ -46,7 +46,7 @@ test "no_data gives 4, though the table of excursions has only its headings" wit
   })
 }
 
-test "the list names a silent zone on standard error" with scenarios {
+test "--excursions names a silent zone on standard error" with scenarios {
   with_tool(() => {
     expect run_on(
       "01 00 01 00 40 52 00 4d c0",
@@ -58,7 +58,7 @@ test "the list names a silent zone on standard error" with scenarios {
   })
 }
 
-test "zones with no data are named in order after the problems, only with the list" with scenarios {
+test "only --excursions names zones with no data, in order after the problems" with scenarios {
   hex = "01 00 01 00 40 52 00 4d c0"  // (50, 20)
     + "03 00 01 00 00 7e 00 4d c0"  // (NaN, 20)
   lines = "*,40,60,,,\n2,40,60,,,\n4,,,,,"

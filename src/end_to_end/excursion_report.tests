@@ -2,7 +2,7 @@
 import server/scenarios { CommandResult }
 import ./runs { eventful_day, eventful_problems, excursion_header, run_on, with_tool }
 
-test "the list has each excursion that outlasts the grace" with scenarios {
+test "there's a row for each excursion that outlasts the grace" with scenarios {
   (grace, rows) = each(
     (
       "",
@@ -32,7 +32,7 @@ test "dry air ends an excursion of the dew margin, and ties go by column" with s
   })
 }
 
-test "the list as a table is in order of zone, and as wide as its cells" with scenarios {
+test "the table is in order of zone, and as wide as its cells" with scenarios {
   hex = "ff ff 01 00 60 54 00 cd c0"  // Zone 65535 sends (70, -20).
     + "02 00 01 00 40 56 00 4d c0"  // Zone 2 sends (100, 20).
   table_text = """

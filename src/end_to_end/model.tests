@@ -174,15 +174,15 @@ fn breaks(point: Point, limit: Limit, bounds: Bounds) -> Bool {
 }
 
 // Whether neither of a half float's neighbors is nearer to a limit, which is in hundredths.
-fn is_nearest(sent: F16, bound: Int) -> Bool {
-  if sent.to_f32() == 0.0 { return bound == 0 }
-  distances = [sent.bits(), sent.bits() - 1, sent.bits() + 1].map(
+fn is_nearest(reading: F16, bound: Int) -> Bool {
+  if reading.to_f32() == 0.0 { return bound == 0 }
+  distances = [reading.bits(), reading.bits() - 1, reading.bits() + 1].map(
     bits => (F64(F16.from_bits(bits).to_f32()) * 100.0 - F64(bound)).abs()
   )
   distances.min() == distances[0]
 }
 
-// Looks ahead from each pair that begins an excursion, and so finds them in the list's order.
+// Looks ahead from each pair that begins an excursion, and so finds them in their rows' order.
 pub fn excursion_rows(zone: u16, points: [Point], bounds: Bounds, grace: Int) -> List<Text> {
   var rows = List<Text>()
   for at, first in points {

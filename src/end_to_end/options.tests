@@ -87,7 +87,7 @@ test "the grace is a whole number from 0, and needs limits" with scenarios {
   })
 }
 
-test "the list needs limits" with scenarios {
+test "--excursions needs limits" with scenarios {
   with_tool(() => {
     expect run_command("day --pressure 1013.25 --csv --excursions") == CommandResult {
       exit_code: 2,

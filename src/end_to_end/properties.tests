@@ -4,7 +4,7 @@ import server/scenarios { run_command, write_file }
 import /src/captures { capture_of, frame_of }
 import /src/main
 import ./runs { checked_header, limit_headings, number, rows_in, unchecked_line }
-import ./samples { Sent, Zone, bytes_of }
+import ./samples { Sample, Zone, bytes_of }
 
 // What a zone may send, and the line that it or `*` may have.
 type Deed = within | too_damp | unusable | no_pairs | rejected
@@ -36,26 +36,26 @@ test "exit 4 always has its reason printed, and both reports point to the same z
     write_file("limits", file)
     command = "- -p 900 --csv --limits limits --grace {Int(has_grace)}"
     rows = run_command(command, input: input)
-    list = run_command("{command} --excursions", input: input)
+    excursions = run_command("{command} --excursions", input: input)
     alarming =
       rows.stdout.lines().filter(row => row.ends_with(",fail") or row.ends_with(",no_data"))
-    for result in [rows, list] {
+    for result in [rows, excursions] {
       is_unchecked = result.stderr.ends_with(unchecked_line)
       expect (result.exit_code == 4) == (is_unchecked or not alarming.is_empty())
     }
 
     for zone in 0..=2 {
-      is_shown = list.stdout.lines().any(row => row.starts_with("{zone},"))
-        or list.stderr.lines().any(line => line.starts_with("zone {zone}: "))
+      is_shown = excursions.stdout.lines().any(row => row.starts_with("{zone},"))
+        or excursions.stderr.lines().any(line => line.starts_with("zone {zone}: "))
       expect is_shown == alarming.any(row => row.starts_with("{zone},"))
     }
   })
 }
 
 test "--frost changes only dew points below freezing, and never widens a margin" (
-  capture: List<Sent>,
+  capture: List<Sample>,
 ) with scenarios {
-  input = capture_of(capture.map(sent => bytes_of(sent)))
+  input = capture_of(capture.map(sample => bytes_of(sample)))
   scenarios.run(main.main, autostart: false, () => {
     write_file("limits", "{limit_headings}\n*,,,,,3\n")
     water = run_command("- -p 900 --csv --limits limits", input: input)

@@ -19,7 +19,7 @@ pub type Sixteenths = Int where -100 <= it <= 1700
 pub type Steps = Int where -8 <= it <= 8
 pub type Zone = u16 where it <= 2
 pub type Damage = intact | also_intact | lost_byte(u8) | extra_byte | extra_pair
-pub data Sent { zone: Zone, pairs: List<(Reading, Reading)>, damage: Damage }
+pub data Sample { zone: Zone, pairs: List<(Reading, Reading)>, damage: Damage }
 
 pub fn half_of(reading: Reading) -> F16 {
   match reading {
@@ -34,14 +34,14 @@ pub fn half_of(reading: Reading) -> F16 {
   }
 }
 
-pub fn bytes_of(sent: Sent) -> List<u8> {
-  var bytes = concat([sent.zone.le_bytes(), u16(sent.pairs.size).le_bytes()])
-  for (first, second) in sent.pairs {
+pub fn bytes_of(sample: Sample) -> List<u8> {
+  var bytes = concat([sample.zone.le_bytes(), u16(sample.pairs.size).le_bytes()])
+  for (first, second) in sample.pairs {
     bytes.put_le16(half_of(first).bits())
     bytes.put_le16(half_of(second).bits())
   }
 
-  match sent.damage {
+  match sample.damage {
     :intact | :also_intact => {}
     :lost_byte(at) => _ = bytes.remove(2 + Int(at) % (bytes.size - 2))
     :extra_byte => bytes.push(0)
@@ -62,8 +62,8 @@ pub type Noise =
   | wrong_escape(u8)
   | flipped_bit(u8)
 
-pub fn wire_bytes(sent: Sent, noise: Noise) -> List<u8> {
-  var wire = capture_of([bytes_of(sent)])
+pub fn wire_bytes(sample: Sample, noise: Noise) -> List<u8> {
+  var wire = capture_of([bytes_of(sample)])
   size = wire.size
   match noise {
     :quiet => {}

@@ -107,11 +107,11 @@ test "a temperature that's sent as the half float nearest to a limit is within i
     2,4,0,0,50.0,19.00,8.56,6.918,1013.25,no,50.0,50.0,16.08,21.92,10.42,2,fail
 
     """
-  list = "2,temperature_max,2,2,2,1,21.92\n2,temperature_min,2,4,4,1,16.08\n"
+  excursions = "2,temperature_max,2,2,2,1,21.92\n2,temperature_min,2,4,4,1,16.08\n"
   with_tool(() => {
     expect run_on(hex, "--csv", limits: "*,,,16.1,21.9,")
       == CommandResult { exit_code: 4, stdout: checked_header + rows }
     expect run_on(hex, "--csv --excursions", limits: "*,,,16.1,21.9,")
-      == CommandResult { exit_code: 4, stdout: excursion_header + list }
+      == CommandResult { exit_code: 4, stdout: excursion_header + excursions }
   })
 }
